@@ -1,0 +1,18 @@
+# Notes
+
+## Open questions
+- **Is the dry-off date a milking day?** We say yes: it's the last day she was milked, so a cow can
+  be tested and dried off on the same day. The calving date is day 1. A herd that writes down the
+  first dry day instead gets one day's milk too much for a lactation under 305 days.
+- **How few tests are "barely tested"?** We say fewer than 3 in the first 305 days, or more than 70
+  days in a row without one. With monthly tests, that lets one be missed, but not two in a row.
+- **Should an unfinished lactation be projected to 305 days?** We say no. Its total stops at the
+  last test and is marked, since a projection needs a breed's curves, which SPEC.md doesn't give.
+
+## Rules that must always hold
+1. A total is the sum of the daily yields, read off straight lines between neighboring tests.
+2. Fat and protein are turned into weights first, and the lines are drawn between those weights.
+3. No day after day 305 is counted, though the first test after it still shapes the line.
+4. Dry days add nothing, and tests on opposite sides of a dry period are never joined.
+5. A partial or barely tested total never looks like a complete one.
+6. No record is dropped or guessed at without my being told.
