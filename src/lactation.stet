@@ -1,0 +1,111 @@
+// One lactation: which tests belong to it, which of its days are counted, and its totals.
+import time { DayNumber }
+import ./curve { CountedDay, Curve, Day, Nanograms, Point, cutoff_day }
+
+// No cow comes near this limit, which keeps the exact arithmetic in range.
+pub type Kilograms = Decimal(3) where 0 <= it <= 1000
+pub type Percent = Decimal(3) where 0 <= it <= 100
+
+pub type Component = milk | fat | protein
+pub data TestDay { date: DayNumber, milk: Kilograms, fat: Percent, protein: Percent }
+
+pub fn TestDay.weight(self, component: Component) -> Nanograms {
+  claim if component is :milk { result == @milk.units * 1_000_000_000 }
+  claim if component is :fat { result * 100_000 == @weight_of_milk() * @fat.units }
+  claim if component is :protein { result * 100_000 == @weight_of_milk() * @protein.units }
+
+  // A unit of milk is a gram, and a thousandth of a percent of that is 10,000 nanograms.
+  match component {
+    :milk => @milk.units * 1_000_000_000
+    :fat => @milk.units * @fat.units * 10_000
+    :protein => @milk.units * @protein.units * 10_000
+  }
+}
+
+spec fn TestDay.weight_of_milk(self) -> Int { @milk.units * 1_000_000_000 }
+
+pub spec fn is_in_date_order(tests: [TestDay]) -> Bool {
+  every j in 0..tests.size {
+    every i in 0..j { tests[i].date < tests[j].date }
+  }
+}
+
+pub data Dates { calved: DayNumber, dried_off: DayNumber?, next_calving: DayNumber? }
+
+// Whether the date is from this calving up to her next one, which takes in the dry period.
+pub fn Dates.covers(self, date: DayNumber) -> Bool {
+  @calved <= date and not (@next_calving is some(next) and next <= date)
+}
+
+// The dry-off date is the last day that she's milked.
+pub fn Dates.is_milked_on(self, date: DayNumber) -> Bool {
+  @covers(date) and not (@dried_off is some(last) and last < date)
+}
+
+pub type Lactation { pub readonly dates: Dates, pub readonly tests: List<TestDay> }
+  claim is_in_date_order(@tests)
+
+  // No test is from a dry period, or from the other side of one.
+  claim every test in @tests { @dates.calved <= test.date }
+  claim if @dates.dried_off is some(last) {
+    every test in @tests { test.date <= last }
+  }
+  claim if @dates.next_calving is some(next) {
+    every test in @tests { test.date < next }
+  }
+
+// Picks this lactation's tests out of all of the cow's.
+pub fn Lactation.new(dates: Dates, cow_tests: [TestDay]) -> Lactation {
+  proved require is_in_date_order(cow_tests)
+  claim result.dates == dates
+  claim result.tests == cow_tests.filter(test => dates.is_milked_on(test.date))
+
+  Lactation { dates, tests: cow_tests.filter(test => dates.is_milked_on(test.date)) }
+}
+
+fn Lactation.day_of(self, date: DayNumber) -> Day {
+  require @dates.calved <= date
+
+  date - @dates.calved + 1
+}
+
+// Returns none if she was never tested. With no dry-off date, counting stops at her last test,
+// since she may have been dry on any day after it.
+pub fn Lactation.days_counted(self) -> CountedDay? {
+  claim (result is none) == @tests.is_empty()
+  claim if result is some(days) {
+    last_known = @dates.dried_off else @tests[@tests.size - 1].date
+    days == min(last_known - @dates.calved + 1, 305)
+  }
+
+  // No dry day is counted.
+  claim if result is some(days) and @dates.dried_off is some(last) {
+    @dates.calved + days - 1 <= last
+  }
+
+  last_test = try @tests.last()
+  min(@day_of(@dates.dried_off else last_test.date), cutoff_day)
+}
+
+fn Lactation.curve(self, component: Component) -> Curve {
+  require not @tests.is_empty()
+  claim result.points.size == @tests.size
+  claim every i, test in @tests {
+    result.points[i].day == test.date - @dates.calved + 1
+      and result.points[i].weight == test.weight(component)
+  }
+
+  Curve(@tests.map(test => Point { day: @day_of(test.date), weight: test.weight(component) }))
+}
+
+// Returns the total in nanograms, or none if she was never tested.
+pub fn Lactation.total(self, component: Component) -> Int? {
+  claim (result is none) == @tests.is_empty()
+  claim if result is some(total) and @days_counted() is some(days) {
+    line = @curve(component)
+    total == range_list(1, days + 1).sum(day => line.yield_on(day))
+  }
+
+  days = try @days_counted()
+  @curve(component).total_through(days)
+}

@@ -1,0 +1,50 @@
+const kilogram = 1_000_000_000_000
+
+// In these tests she calves on date 1, so a date is also a day of the lactation.
+fn milked(
+  tests: [TestDay],
+  dried_off: DayNumber? = none,
+  next_calving: DayNumber? = none,
+) -> Lactation {
+  Lactation(Dates { calved: 1, dried_off, next_calving }, tests)
+}
+
+fn on(date: DayNumber, milk: Kilograms = 20) -> TestDay {
+  TestDay { date, milk, fat: 4, protein: 3 }
+}
+
+test "lines are drawn between weights, and not between percentages" {
+  lactation = milked([
+    TestDay { date: 1, milk: 40, fat: 3, protein: 2.5 },
+    TestDay { date: 3, milk: 10, fat: 6, protein: 5 },
+  ])
+
+  expect lactation.total(:milk) == (40 + 25 + 10) * kilogram
+  expect lactation.total(:fat) == (1200 + 900 + 600) * kilogram / 1000
+  expect lactation.total(:protein) == (1000 + 750 + 500) * kilogram / 1000
+}
+
+test "the last test is carried on to dry-off, but not past day 305" {
+  for (dried_off, days) in [(10, 10), (304, 304), (305, 305), (306, 305), (900, 305)] {
+    expect milked([on(10)], dried_off).total(:milk) == days * 20 * kilogram
+  }
+}
+
+test "with no dry-off date, counting stops at the last test" {
+  expect milked([on(10), on(40)]).total(:milk) == 40 * 20 * kilogram
+  expect milked([on(10), on(40)], next_calving: 400).total(:milk) == 40 * 20 * kilogram
+}
+
+test "an interval that crosses day 305 is split there" {
+  lactation = milked([on(300, 20), on(310, 10), on(340, 99)])
+  expect lactation.total(:milk) == (300 * 20 + 19 + 18 + 17 + 16 + 15) * kilogram
+}
+
+test "tests in the dry period and in other lactations don't shape the line" {
+  tests = [on(0, 99), on(100), on(201, 99), on(260, 99)]
+  expect milked(tests, dried_off: 200, next_calving: 260).total(:milk) == 200 * 20 * kilogram
+}
+
+test "a lactation with no tests has no total" {
+  expect milked([], dried_off: 200).total(each(Component.all)) is none
+}
