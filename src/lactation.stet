@@ -42,7 +42,13 @@ pub fn Dates.is_milked_on(self, date: DayNumber) -> Bool {
   @covers(date) and not (@dried_off is some(last) and last < date)
 }
 
-pub type Lactation { pub readonly dates: Dates, pub readonly tests: List<TestDay> }
+pub fn Dates.is_dry_on(self, date: DayNumber) -> Bool { @covers(date) and not @is_milked_on(date) }
+
+pub type Lactation {
+  pub readonly dates: Dates,
+  pub readonly tests: List<TestDay>,
+  pub readonly gave_milk_while_dry: Bool,
+}
   claim is_in_date_order(@tests)
 
   // No test is from a dry period, or from the other side of one.
@@ -59,14 +65,27 @@ pub fn Lactation.new(dates: Dates, cow_tests: [TestDay]) -> Lactation {
   proved require is_in_date_order(cow_tests)
   claim result.dates == dates
   claim result.tests == cow_tests.filter(test => dates.is_milked_on(test.date))
+  claim result.gave_milk_while_dry == any test in cow_tests {
+    dates.dried_off is some(last) and last < test.date and dates.covers(test.date) and test.milk > 0
+  }
 
-  Lactation { dates, tests: cow_tests.filter(test => dates.is_milked_on(test.date)) }
+  Lactation {
+    dates,
+    tests: cow_tests.filter(test => dates.is_milked_on(test.date)),
+    gave_milk_while_dry: cow_tests.any(test => dates.is_dry_on(test.date) and test.milk > 0),
+  }
 }
 
 fn Lactation.day_of(self, date: DayNumber) -> Day {
   require @dates.calved <= date
 
   date - @dates.calved + 1
+}
+
+pub fn Lactation.tests_counted(self) -> Int {
+  claim result == @tests.count(test => test.date <= @dates.calved + 304)
+
+  @tests.count(test => @day_of(test.date) <= cutoff_day)
 }
 
 // Returns none if she was never tested. With no dry-off date, counting stops at her last test,

@@ -1,0 +1,53 @@
+import time { DayNumber }
+import ./lactation { Dates, Kilograms, TestDay }
+
+// She calves on date 1, so a date is also a day of the lactation.
+fn marks_for(
+  days: [DayNumber],
+  dried_off: DayNumber? = none,
+  next_calving: DayNumber? = none,
+  milk: Kilograms = 20,
+) -> List<Mark> {
+  tests = days.sorted().map(date => TestDay { date, milk, fat: 4, protein: 3 })
+  of(Lactation(Dates { calved: 1, dried_off, next_calving }, tests))
+}
+
+test "a lactation is finished by dry-off, or by a test on day 305 or later" {
+  expect marks_for([30, 90, 150, 210, 270, 304]) == [:unfinished]
+  expect marks_for([30, 90, 150, 210, 270, each(305, 306)], next_calving: each(none, 400)) == []
+  expect marks_for([30, 90, 150], dried_off: 160) == []
+}
+
+test "a cow that calved again with no dry-off date has a partial total" {
+  expect marks_for([30, 90, 150], next_calving: 400) == [:no_dry_off]
+}
+
+test "a lactation needs three tests" {
+  expect marks_for([], dried_off: 60) == [:untested]
+  expect marks_for([]) == [:unfinished, :untested]
+  expect marks_for([20, 50]) == [:unfinished, :barely_tested]
+  expect marks_for([20, 50], dried_off: 60) == [:barely_tested]
+  expect marks_for([20, 50, 60], dried_off: 60) == []
+  expect marks_for([310, 340, 370]) == [:barely_tested]
+}
+
+test "70 days without a test pass and 71 don't, at the start, in the middle and at the end" {
+  expect marks_for([71, 80, 90], dried_off: 90) == []
+  expect marks_for([72, 80, 90], dried_off: 90) == [:barely_tested]
+  expect marks_for([10, 81, 90], dried_off: 90) == []
+  expect marks_for([10, 82, 90], dried_off: 90) == [:barely_tested]
+  expect marks_for([10, 20, 30], dried_off: 100) == []
+  expect marks_for([10, 20, 30], dried_off: 101) == [:barely_tested]
+}
+
+test "a gap after day 305 matters only if its line reaches back into the total" {
+  expect marks_for([30, 90, 150, 210, 270, 304, 400]) == [:barely_tested]
+  expect marks_for([30, 90, 150, 210, 270, 305, 400]) == []
+  expect marks_for([30, 90, 150, 210, 270], dried_off: 500) == []
+}
+
+test "milk in the dry period casts doubt on the dry-off date" {
+  expect marks_for([10, 20, 30, 41], dried_off: 40) == [:milk_while_dry]
+  expect marks_for([10, 20, 30, 41], dried_off: 40, milk: 0) == []
+  expect marks_for([10, 20, 30, 100], dried_off: 40, next_calving: 100) == []
+}
