@@ -1,0 +1,100 @@
+// Reads the two CSV files, and checks what can be checked in one row alone.
+import csv
+import time { Date, DayNumber }
+import ./lactation { Kilograms, Percent, TestDay }
+
+pub type Source = lactations | tests
+
+// Something wrong with a line of one of the files.
+pub data Problem { source: Source, line: Int, message: Text }
+
+pub data Calving { line: Int, cow: Text, calved: DayNumber, dried_off: DayNumber? }
+pub data TestResult { line: Int, cow: Text, test: TestDay }
+
+type CowName = Text where not it.is_empty(), "can't be blank"
+
+data LactationRow { cow: CowName, calved: Date, dried_off: Date? }
+LactationRow is csv.Csv
+
+data TestRow {
+  cow: CowName,
+  date: Date,
+  milk_kg: Kilograms,
+  fat_pct: Percent,
+  protein_pct: Percent,
+}
+
+TestRow is csv.Csv
+
+type BadRow { message: Text }
+
+// Adds a problem for each row that it leaves out.
+pub fn read_calvings(text: Str, today: Date, edit problems: List<Problem>) -> List<Calving> {
+  var calvings = List<Calving>()
+  each_row<LactationRow>(text, :lactations, edit problems, (line, row) => {
+    calved = past_date("calved", row.calved, today)
+    dried_off = row.dried_off.map(date => past_date("dried_off", date, today))
+    if dried_off is some(last) and last < calved {
+      fail BadRow { message: "she's dried off before she calved" }
+    }
+
+    calvings.push(Calving { line, cow: row.cow, calved, dried_off })
+  })
+
+  calvings
+}
+
+// Adds a problem for each row that it leaves out.
+pub fn read_tests(text: Str, today: Date, edit problems: List<Problem>) -> List<TestResult> {
+  var results = List<TestResult>()
+  each_row<TestRow>(text, :tests, edit problems, (line, row) => {
+    date = past_date("date", row.date, today)
+    if row.fat_pct + row.protein_pct > 100 {
+      fail BadRow { message: "fat and protein add up to more than 100%" }
+    }
+
+    test = TestDay { date, milk: row.milk_kg, fat: row.fat_pct, protein: row.protein_pct }
+    results.push(TestResult { line, cow: row.cow, test })
+  })
+
+  results
+}
+
+// A dry-off that's only planned would make an unfinished lactation look complete.
+fn past_date(column: Str, date: Date, today: Date) -> DayNumber {
+  if date > today { fail BadRow { message: "{column}: {date} is in the future" } }
+  date.day_number()
+}
+
+// Carries on past a bad row, so that one run finds them all, but stops where the CSV is broken.
+fn each_row<Row: csv.Csv + Owned>(
+  text: Str,
+  source: Source,
+  edit problems: List<Problem>,
+  handle: fn(Int, Row) fails BadRow,
+) {
+  {
+    var reader = csv.named_reader(text, ',')
+    reader.rename_columns(name => name.trim().lower_ascii())
+    missing = csv.column_names<Row>().filter(name => not reader.names.has(name))
+    if not missing.is_empty() {
+      problems.push(Problem { source, line: 1, message: "the header lacks {missing.join(", ")}" })
+      return
+    }
+
+    while reader.next() {
+      if reader.row.all(cell => cell.is_blank()) { continue }
+      handle(reader.line, decode<Row>(reader)) catch e {
+        problems.push(Problem { source, line: reader.line, message: e.message })
+      }
+    }
+  } catch e {
+    problems.push(Problem { source, line: e.line, message: "{e.kind.message()}" })
+  }
+}
+
+fn decode<Row: csv.Csv + Owned>(reader: csv.Reader) -> Row {
+  reader.decode<Row>(csv.RecordOptions { trim_cells: true }) catch e {
+    fail BadRow { message: "{e.column}: {e.message}" }
+  }
+}
