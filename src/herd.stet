@@ -1,0 +1,113 @@
+// Sorts the records into each cow's lactations, and checks them against each other.
+import time { Date }
+import ./lactation { Dates, Lactation, TestDay, is_in_date_order }
+import ./records { Calving, Problem, TestResult }
+
+pub data Cow { name: Text, lactations: List<Lactation> }
+
+// The cows are in the order of the lactations file. `left_out` has the tests that fit no lactation.
+pub data Herd { cows: List<Cow>, left_out: List<Problem> }
+
+// Adds a problem for each record that contradicts another. The herd is then not to be reported on.
+pub fn assemble(calvings: [Calving], results: [TestResult], edit problems: List<Problem>) -> Herd {
+  calvings_by_cow = calvings.group_by(calving => copy calving.cow)
+  results_by_cow = results.group_by(result => copy result.cow)
+  var cows = List<Cow>(), left_out = List<Problem>()
+  for name, own_calvings in calvings_by_cow {
+    in_order = own_calvings.sorted_by(calving => calving.calved)
+    check_calvings(in_order, edit problems)
+    own_results: [TestResult] = results_by_cow.get(name) else []
+    lactations = split(in_order, tests_in_order(own_results, edit problems))
+    for result in own_results {
+      if why_left_out(result.test, lactations) is some(reason) {
+        left_out.push(leave_out(result, reason))
+      }
+    }
+
+    cows.push(Cow { name, lactations })
+  }
+
+  for result in results {
+    if not calvings_by_cow.has(result.cow) { left_out.push(leave_out(result, :unknown_cow)) }
+  }
+
+  left_out.sort_by(problem => problem.line)
+  Herd { cows, left_out }
+}
+
+fn check_calvings(in_order: [Calving], edit problems: List<Problem>) {
+  for i in 1..in_order.size {
+    earlier = in_order[i - 1]
+    later = in_order[i]
+    if earlier.calved == later.calved {
+      message = "cow {later.cow} has the same calving on line {earlier.line}"
+      problems.push(Problem { source: :lactations, line: later.line, message })
+    } else if earlier.dried_off is some(last) and last >= later.calved {
+      message = "cow {later.cow} has to be dried off before her next calving, on line {later.line}"
+      problems.push(Problem { source: :lactations, line: earlier.line, message })
+    }
+  }
+}
+
+fn tests_in_order(results: [TestResult], edit problems: List<Problem>) -> List<TestDay> {
+  claim is_in_date_order(result)
+
+  in_order = results.sorted_by(each => each.test.date)
+  var tests = List<TestDay>()
+  for i, each in in_order {
+    invariant is_in_date_order(tests)
+
+    if tests.last() is some(previous) and previous.date >= each.test.date {
+      message = "cow {each.cow} has a test on the same date on line {in_order[i - 1].line}"
+      problems.push(Problem { source: :tests, line: each.line, message })
+    } else {
+      tests.push(each.test)
+    }
+  }
+
+  tests
+}
+
+// Makes a lactation of each of one cow's calvings, which are in date order.
+fn split(calvings: [Calving], tests: [TestDay]) -> List<Lactation> {
+  proved require is_in_date_order(tests)
+  claim result.size == calvings.size
+  claim every i, lactation in result {
+    lactation.dates.calved == calvings[i].calved
+      and lactation.dates.dried_off == calvings[i].dried_off
+  }
+
+  // A lactation never reaches past the next calving for a test, even with no dry-off date.
+  claim every i in 1..result.size {
+    every test in result[i - 1].tests { test.date < calvings[i].calved }
+  }
+
+  List.filled_by(calvings.size, i => {
+    dates = Dates {
+      calved: calvings[i].calved,
+      dried_off: calvings[i].dried_off,
+      next_calving: calvings.get(i + 1)?.calved,
+    }
+
+    Lactation(dates, tests)
+  })
+}
+
+table Reason     | text: Str {
+  unknown_cow    | "she isn't in the lactations file"
+  before_calving | "it's before her first listed calving"
+  dry            | "she was dry then"
+}
+
+fn why_left_out(test: TestDay, lactations: [Lactation]) -> Reason? {
+  claim (result is none) == lactations.any(each => each.dates.is_milked_on(test.date))
+
+  if lactations.any(each => each.dates.is_milked_on(test.date)) { return none }
+  if lactations.any(each => each.dates.is_dry_on(test.date)) { :dry } else { :before_calving }
+}
+
+fn leave_out(result: TestResult, reason: Reason) -> Problem {
+  date = Date.from_day_number(result.test.date)
+  message = "left out the test of cow {result.cow} on {date}: {reason.text}"
+  Problem { source: :tests, line: result.line, message }
+}
