@@ -1,5 +1,7 @@
 // These tests run the real main on a simulated machine, whose clock says 2027-03-01 09:00 UTC.
+import random
 import server/scenarios { CommandResult, run_command, start_command }
+import ./model { Case, Story }
 
 fn with_files(lactations: Str, tests: Str, scene: fn()) {
   lactations_file = "cow,calved,dried_off\n{lactations}"
@@ -50,6 +52,22 @@ test "a herd's report, worked out by hand" with scenarios {
     """
   with_files(sample_lactations, sample_tests, () => {
     expect run_command("l t") == CommandResult { stdout }
+  })
+}
+
+type Life = List<Story> where it.size <= 4
+
+test "the report matches the model" (ann: Life, bea: Life, seed: u64) with scenarios {
+  var case = Case {}, rng = random.new(seed)
+  case.add_cow("Ann", ann)
+  case.add_cow("Bea", bea)
+  rng.shuffle(edit case.tests)
+  with_files(case.lactations.join("\n"), case.tests.join("\n"), () => {
+    result = run_command("l t")
+    (table, _) = result.stdout.cut_text("\n\n")
+    expect table.lines()[1..].map(line => line.words().list().join(" ")) == case.report
+    expect result.stderr.lines().size == case.tests_left_out
+    expect result.exit_code == if case.tests_left_out == 0 { 0 } else { 1 }
   })
 }
 

@@ -1,0 +1,131 @@
+// A slow model of the README's rules, in exact fractions. It calls none of the program's code.
+import time { Date }
+
+type Grams = Int where 0 <= it <= 1_000_000
+type Share = Int where 0 <= it <= 50_000  // in thousandths of a percent
+type Days = Int where 0 <= it <= 80
+
+pub data Visit { days_skipped: Days, milk: Grams, fat: Share, protein: Share }
+
+// What happens to a cow from one calving to the next.
+pub data Story {
+  visits: List<Visit>,
+  days_after_last_visit: Days,
+  is_dry_off_recorded: Bool,
+  dry_days: Days,
+  is_tested_while_dry: Bool,
+} where visits.size <= 16
+
+// The rows of the two files, and the words of each row of the report that they should give.
+pub data Case {
+  lactations: List<Text> = [],
+  tests: List<Text> = [],
+  report: List<Text> = [],
+  tests_left_out: Int = 0,
+}
+
+pub fn Case.add_cow(edit self, name: Str, stories: [Story]) {
+  var eve = 0  // the date before she calves
+  for index, story in stories {
+    days = test_days(story)
+    last_milked = max((days.last() else 0) + story.days_after_last_visit, 1)
+    dried_off = if story.is_dry_off_recorded { date(eve + last_milked) } else { "" }
+    @lactations.push("{name},{date(eve + 1)},{dried_off}")
+    for i, visit in story.visits {
+      numbers =
+        [visit.milk, visit.fat, visit.protein].map(n => "{n / 1000}.{(n % 1000).zero_pad(3)}")
+      @tests.push("{name},{date(eve + days[i])},{numbers.join(",")}")
+    }
+
+    has_stray = story.is_tested_while_dry and story.is_dry_off_recorded and story.dry_days > 0
+    if has_stray {
+      @tests.push("{name},{date(eve + last_milked + 1)},50,4,3")
+      @tests_left_out += 1
+    }
+
+    last_known = if story.is_dry_off_recorded { last_milked } else { days.last() else 0 }
+    counted = min(last_known, 305)
+    status = status_of(story, counted, index == stories.size - 1, has_stray)
+    star = if status.starts_with("complete") { "" } else { "*" }
+    var words: List<Text> = [name, date(eve + 1), if dried_off == "" { "-" } else { dried_off }]
+    words.push(if days.is_empty() { "-" } else { "{counted}" })
+    words.push("{days.count(day => day <= 305)}")
+    for weights in [
+      story.visits.map(visit => visit.milk * 100_000),
+      story.visits.map(visit => visit.milk * visit.fat),
+      story.visits.map(visit => visit.milk * visit.protein),
+    ] {
+      words.push(if days.is_empty() { "-" } else { total(days, weights, counted) + star })
+    }
+
+    @report.push("{words.join(" ")} {status}")
+    eve += last_milked + story.dry_days
+  }
+}
+
+fn date(number: Int) -> Text { "{Date.from_day_number(number)}" }
+
+fn test_days(story: Story) -> List<Int> {
+  var days = List<Int>()
+  for visit in story.visits { days.push((days.last() else 0) + visit.days_skipped + 1) }
+  days
+}
+
+fn status_of(story: Story, counted: Int, is_latest: Bool, has_stray: Bool) -> Text {
+  days = test_days(story)
+  var marks = List<Text>()
+  if not story.is_dry_off_recorded and counted < 305 {
+    marks.push(if is_latest { "UNFINISHED" } else { "NO DRY-OFF DATE" })
+  }
+
+  if days.is_empty() {
+    marks.push("UNTESTED")
+  } else if days.count(day => day <= 305) < 3 or longest_untested_run(days, counted) > 70 {
+    marks.push("BARELY TESTED")
+  }
+
+  if has_stray { marks.push("MILK WHILE DRY") }
+  if not marks.is_empty() { return marks.join(", ") }
+  if counted < 305 { return "complete (dried off early)" }
+  if is_latest and not story.is_dry_off_recorded {
+    "complete (not dried off yet)"
+  } else {
+    "complete"
+  }
+}
+
+fn longest_untested_run(days: [Int], counted: Int) -> Int {
+  var longest = 0, run = 0
+  for day in 1..=(days.first_where(day => day >= counted) else counted) {
+    run = if days.has(day) { 0 } else { run + 1 }
+    longest = max(longest, run)
+  }
+
+  longest
+}
+
+// The weights are in hundred-millionths of a kilogram.
+fn total(days: [Int], weights: [Int], counted: Int) -> Text {
+  var numerator = 0, denominator = 1
+  for day in 1..=counted {
+    before = days.find_last_where(each => each <= day) else 0
+    after = days.find_where(each => each >= day) else (days.size - 1)
+    (top, bottom) = if before == after {
+      (weights[before], 1)
+    } else {
+      (
+        weights[before] * (days[after] - day) + weights[after] * (day - days[before]),
+        days[after] - days[before],
+      )
+    }
+
+    numerator = numerator * bottom + top * denominator
+    denominator *= bottom
+    common = numerator.gcd(denominator)
+    numerator /= common
+    denominator /= common
+  }
+
+  tenths = (numerator + 5_000_000 * denominator) / (10_000_000 * denominator)
+  "{tenths / 10}.{tenths % 10}"
+}
