@@ -1,0 +1,17 @@
+#!/bin/sh
+# Runs a very large herd through the built program: 100,000 lactations and a million tests.
+set -eu
+
+awk 'BEGIN {
+  print "cow,calved,dried_off" > "lactations.csv"
+  print "cow,date,milk_kg,fat_pct,protein_pct" > "tests.csv"
+  for (year = 2020; year < 2024; year++) {
+    for (cow = 1; cow <= 25000; cow++) print cow "," year "-01-01," year "-11-15" > "lactations.csv"
+    for (month = 1; month <= 10; month++)
+      for (cow = 1; cow <= 25000; cow++) printf "%d,%d-%02d-20,30,4,3\n", cow, year, month > "tests.csv"
+  }
+}'
+
+"$PROGRAM" lactations.csv tests.csv > out
+[ "$(grep -c ' 305  *10  *9150\.0  *366\.0  *274\.5  *complete$' out)" = 100000 ]
+[ "$(wc -l < out)" -eq 100001 ]
