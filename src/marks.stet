@@ -60,6 +60,8 @@ spec fn is_tested_soon_after(lactation: Lactation, start: Int) -> Bool {
 
 // Returns no marks for a lactation whose totals are complete.
 pub fn of(lactation: Lactation) -> List<Mark> {
+  claim (result.has(:unfinished) or result.has(:no_dry_off)) == is_partial(lactation)
+
   // A total with no mark has all 305 days in it, or every day up to dry-off.
   claim if result.is_empty() {
     lactation.days_counted() is some(days)
