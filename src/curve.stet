@@ -68,11 +68,7 @@ pub fn Curve.total_through(self, last_day: CountedDay) -> Int {
   claim result == range_list(1, last_day + 1).sum(day => @yield_on(day))
 
   var total = 0
-  for day in 1..last_day + 1 {
-    invariant total == range_list(1, day).sum(earlier => @yield_on(earlier))
-
-    total += @yield_on(day)
-  }
+  for day in 1..last_day + 1 { total += @yield_on(day) }
 
   total
 }

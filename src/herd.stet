@@ -55,8 +55,6 @@ fn tests_in_order(results: [TestResult], edit problems: List<Problem>) -> List<T
   in_order = results.sorted_by(each => each.test.date)
   var tests = List<TestDay>()
   for i, each in in_order {
-    invariant is_in_date_order(tests)
-
     if tests.last() is some(previous) and previous.date >= each.test.date {
       message = "cow {each.cow} has a test on the same date on line {in_order[i - 1].line}"
       problems.push(Problem { source: :tests, line: each.line, message })

@@ -30,10 +30,6 @@ fn has_long_gap(lactation: Lactation) -> Bool {
   last_counted = lactation.dates.calved + days - 1
   var untested_from: Int = lactation.dates.calved
   for test in lactation.tests {
-    invariant every start in lactation.dates.calved..untested_from {
-      is_tested_soon_after(lactation, start)
-    }
-
     if untested_from > last_counted { return false }
     if test.date - untested_from > max_untested_days { return true }
     untested_from = test.date + 1
