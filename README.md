@@ -66,7 +66,8 @@ Proved, for any lactation:
   neighboring tests' weights, to the nanogram, or level with the first or last test outside them.
 - A total is the sum of those yields from day 1 through day 305 or dry-off, whichever is first. With
   no dry-off date, it runs through day 305 or her last test.
-- A lactation uses no test from before its calving, after its dry-off, or on or after the next one.
+- Of the cow's tests, a lactation uses exactly those from its calving through its dry-off that come
+  before her next calving.
 - A lactation with no mark has all 305 days or every day through dry-off, at least 3 tests, and no
   more than 70 counted days in a row without one. Just those with no dry-off date and no test on day
   305 or later are marked UNFINISHED or NO DRY-OFF DATE.

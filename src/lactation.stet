@@ -39,6 +39,9 @@ pub fn Dates.covers(self, date: DayNumber) -> Bool {
 
 // The dry-off date is the last day that she's milked.
 pub fn Dates.is_milked_on(self, date: DayNumber) -> Bool {
+  claim result
+    == (@calved <= date <= (@dried_off else date) and date < (@next_calving else (date + 1)))
+
   @covers(date) and not (@dried_off is some(last) and last < date)
 }
 
