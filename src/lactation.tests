@@ -6,6 +6,8 @@ fn milked(
   dried_off: DayNumber? = none,
   next_calving: DayNumber? = none,
 ) -> Lactation {
+  proved require is_in_date_order(tests)
+
   Lactation(Dates { calved: 1, dried_off, next_calving }, tests)
 }
 
