@@ -20,21 +20,25 @@ fn is_partial(lactation: Lactation) -> Bool {
 // An interval that crosses day 305 is judged by its whole length, since its far end shapes the
 // line. Later intervals don't matter.
 fn has_long_gap(lactation: Lactation) -> Bool {
-  claim if not result and lactation.days_counted() is some(days) {
-    every start in lactation.dates.calved..lactation.dates.calved + days - 70 {
-      is_tested_soon_after(lactation, start)
-    }
-  }
+  claim result == rests_on_long_gap(lactation)
 
   days = lactation.days_counted() else return false
   last_counted = lactation.dates.calved + days - 1
   var untested_from: Int = lactation.dates.calved
-  for test in lactation.tests {
+  for i, test in lactation.tests {
+    invariant untested_from
+      == if i == 0 { lactation.dates.calved } else { lactation.tests[i - 1].date + 1 }
+    invariant every start in lactation.dates.calved..untested_from {
+      is_tested_soon_after(lactation, start)
+    }
+
     if untested_from > last_counted { return false }
+    prove is_tested_soon_after(lactation, untested_from) == (test.date <= untested_from + 70)
     if test.date - untested_from > max_untested_days { return true }
     untested_from = test.date + 1
   }
 
+  prove not is_tested_soon_after(lactation, untested_from)
   last_counted + 1 - untested_from > max_untested_days
 }
 
@@ -54,9 +58,55 @@ spec fn is_tested_soon_after(lactation: Lactation, start: Int) -> Bool {
   any test in lactation.tests { start <= test.date <= start + 70 }
 }
 
+// Whether 71 days in a row have no test, and either all of them are counted, or the first is and a
+// later test draws a line across them.
+spec fn rests_on_long_gap(lactation: Lactation) -> Bool {
+  days = lactation.days_counted() else return false
+  end = lactation.dates.calved + days
+  any start in lactation.dates.calved..end {
+    not is_tested_soon_after(lactation, start)
+      and (start + 70 < end or any test in lactation.tests { test.date > start })
+  }
+}
+
+// Whether she had 3 tests by day 305, and one at least every 71 days from calving until dry-off or,
+// if that has no date, until day 305 or later.
+spec fn is_tested_regularly(lactation: Lactation) -> Bool {
+  tests = lactation.tests
+  last = tests.last() else return false
+  lactation.tests_counted() >= 3
+    and tests[0].date <= lactation.dates.calved + 70
+    and every i in 1..tests.size { tests[i].date <= tests[i - 1].date + 71 }
+    and if lactation.dates.dried_off is some(dried_off) {
+      dried_off <= last.date + 70
+    } else {
+      last.date >= lactation.dates.calved + 304
+    }
+}
+
 // Returns no marks for a lactation whose totals are complete.
 pub fn of(lactation: Lactation) -> List<Mark> {
-  claim (result.has(:unfinished) or result.has(:no_dry_off)) == is_partial(lactation)
+  claim result.has(:unfinished) == (is_partial(lactation) and lactation.dates.next_calving is none)
+  claim result.has(:no_dry_off)
+    == (is_partial(lactation) and lactation.dates.next_calving is not none)
+  claim result.has(:untested) == lactation.tests.is_empty()
+  claim result.has(:barely_tested)
+    == (not lactation.tests.is_empty()
+      and (lactation.tests_counted() < 3 or rests_on_long_gap(lactation)))
+  claim result.has(:milk_while_dry) == lactation.gave_milk_while_dry
+
+  // A gap that crosses day 305 counts in full, however few of its days are in the total.
+  claim every i in 1..lactation.tests.size {
+    earlier = lactation.tests[i - 1].date
+    if earlier < lactation.dates.calved + 304 and lactation.tests[i].date - earlier > 71 {
+      result.has(:barely_tested)
+    }
+  }
+
+  // No doubt is cast on a finished lactation with sound records.
+  claim if is_tested_regularly(lactation) and not lactation.gave_milk_while_dry {
+    result.is_empty()
+  }
 
   // A total with no mark has all 305 days in it, or every day up to dry-off.
   claim if result.is_empty() {
@@ -73,6 +123,11 @@ pub fn of(lactation: Lactation) -> List<Mark> {
   }
 
   claim if result.is_empty() { not lactation.gave_milk_while_dry }
+
+  prove every i in 1..lactation.tests.size {
+    start = lactation.tests[i - 1].date + 1
+    is_tested_soon_after(lactation, start) == (lactation.tests[i].date <= start + 70)
+  }
 
   Mark.all.filter(mark => mark.applies_to(lactation))
 }

@@ -46,6 +46,13 @@ test "a gap after day 305 matters only if its line reaches back into the total" 
   expect marks_for([30, 90, 150, 210, 270], dried_off: 500) == []
 }
 
+test "70 days without a test pass and 71 don't, across day 305 and up to it" {
+  expect marks_for([30, 90, 150, 210, 270, 304, 375]) == []
+  expect marks_for([30, 90, 150, 210, 270, 304, 376]) == [:barely_tested]
+  expect marks_for([30, 90, 150, 210, 235], dried_off: 500) == []
+  expect marks_for([30, 90, 150, 210, 234], dried_off: 500) == [:barely_tested]
+}
+
 test "milk in the dry period casts doubt on the dry-off date" {
   expect marks_for([10, 20, 30, 41], dried_off: 40) == [:milk_while_dry]
   expect marks_for([10, 20, 30, 41], dried_off: 40, milk: 0) == []
