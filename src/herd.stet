@@ -3,7 +3,29 @@ import time { Date }
 import ./lactation { Dates, Lactation, TestDay, is_in_date_order }
 import ./records { Calving, Problem, TestResult }
 
-pub data Cow { name: Text, lactations: List<Lactation> }
+pub type Cow { pub readonly name: Text, pub readonly lactations: List<Lactation> }
+  claim are_consecutive(@lactations)
+
+  // A lactation never has a test from after any later calving, even with no dry-off date.
+  claim every j, later in @lactations {
+    every i in 0..j {
+      every test in @lactations[i].tests { test.date < later.dates.calved }
+    }
+  }
+
+// Whether they're in date order, and each has the calving of the one after it as its next.
+spec fn are_consecutive(lactations: [Lactation]) -> Bool {
+  every j, lactation in lactations {
+    lactation.dates.next_calving == lactations.get(j + 1)?.dates.calved
+      and every i in 0..j { lactations[i].dates.calved <= lactation.dates.calved }
+  }
+}
+
+spec fn is_in_calving_order(calvings: [Calving]) -> Bool {
+  every j in 0..calvings.size {
+    every i in 0..j { calvings[i].calved <= calvings[j].calved }
+  }
+}
 
 // The cows are in the order of the lactations file. `left_out` has the tests that fit no lactation.
 pub data Herd { cows: List<Cow>, left_out: List<Problem> }
@@ -66,9 +88,10 @@ fn tests_in_order(results: [TestResult], edit problems: List<Problem>) -> List<T
   tests
 }
 
-// Makes a lactation of each of one cow's calvings, which are in date order.
+// Makes a lactation of each of one cow's calvings.
 fn split(calvings: [Calving], tests: [TestDay]) -> List<Lactation> {
-  proved require is_in_date_order(tests)
+  proved require is_in_calving_order(calvings) and is_in_date_order(tests)
+  claim are_consecutive(result)
   claim result.size == calvings.size
   claim every i, lactation in result {
     lactation.dates.calved == calvings[i].calved
