@@ -30,23 +30,50 @@ spec fn is_in_calving_order(calvings: [Calving]) -> Bool {
 // The cows are in the order of the lactations file. `left_out` has the tests that fit no lactation.
 pub data Herd { cows: List<Cow>, left_out: List<Problem> }
 
+spec fn calvings_of(calvings: [Calving], name: Text) -> [Calving] {
+  calvings.filter(calving => calving.cow == name)
+}
+
+spec fn results_of(results: [TestResult], name: Text) -> [TestResult] {
+  results.filter(each => each.cow == name)
+}
+
+// Whether no listed cow has records that contradict each other.
+spec fn records_agree(calvings: [Calving], results: [TestResult]) -> Bool {
+  every calving in calvings {
+    calvings_agree(calvings_of(calvings, calving.cow))
+      and results_agree(results_of(results, calving.cow))
+  }
+}
+
 // Adds a problem for each record that contradicts another. The herd is then not to be reported on.
 pub fn assemble(calvings: [Calving], results: [TestResult], edit problems: List<Problem>) -> Herd {
+  claim (old problems).is_prefix_of(problems)
+  claim (problems.size == old problems.size) == records_agree(calvings, results)
+
   calvings_by_cow = calvings.group_by(calving => copy calving.cow)
   results_by_cow = results.group_by(result => copy result.cow)
   var cows = List<Cow>(), left_out = List<Problem>()
   for name, own_calvings in calvings_by_cow {
-    in_order = own_calvings.sorted_by(calving => calving.calved)
-    check_calvings(in_order, edit problems)
+    invariant (old problems).is_prefix_of(problems)
+    invariant (problems.size == old problems.size) == every calving in calvings {
+      _rest.has(calving.cow)
+        or (calvings_agree(calvings_of(calvings, calving.cow))
+          and results_agree(results_of(results, calving.cow)))
+    }
+
     own_results: [TestResult] = results_by_cow.get(name) else []
-    lactations = split(in_order, tests_in_order(own_results, edit problems))
+    prove identical(own_calvings, calvings_of(calvings, name))
+    prove identical(own_results, results_of(results, name))
+    prove any calving in calvings { calving.cow == name }
+    cow = assemble_cow(name, own_calvings, own_results, edit problems)
     for result in own_results {
-      if why_left_out(result.test, lactations) is some(reason) {
+      if why_left_out(result.test, cow.lactations) is some(reason) {
         left_out.push(leave_out(result, reason))
       }
     }
 
-    cows.push(Cow { name, lactations })
+    cows.push(cow)
   }
 
   for result in results {
@@ -57,7 +84,41 @@ pub fn assemble(calvings: [Calving], results: [TestResult], edit problems: List<
   Herd { cows, left_out }
 }
 
+// Whether one cow's calvings are on different dates, and none is before an earlier one's dry-off.
+spec fn calvings_agree(calvings: [Calving]) -> Bool {
+  calvings.all_distinct(calving => calving.calved) and every earlier in calvings {
+    every later in calvings {
+      if earlier.calved < later.calved and earlier.dried_off is some(last) { last < later.calved }
+    }
+  }
+}
+
+spec fn results_agree(results: [TestResult]) -> Bool {
+  results.all_distinct(each => each.test.date)
+}
+
+fn assemble_cow(
+  name: Str,
+  calvings: [Calving],
+  results: [TestResult],
+  edit problems: List<Problem>,
+) -> Cow {
+  claim (old problems).is_prefix_of(problems)
+  claim (problems.size == old problems.size)
+    == (calvings_agree(calvings) and results_agree(results))
+
+  in_order = calvings.sorted_by(calving => calving.calved)
+  proof permutation_distinct(in_order, calvings, calving => calving.calved)
+  prove calvings_agree(in_order) == calvings_agree(calvings)
+  check_calvings(in_order, edit problems)
+  Cow { name, lactations: split(in_order, tests_in_order(results, edit problems)) }
+}
+
 fn check_calvings(in_order: [Calving], edit problems: List<Problem>) {
+  proved require is_in_calving_order(in_order)
+  claim (old problems).is_prefix_of(problems)
+  claim (problems.size == old problems.size) == calvings_agree(in_order)
+
   for i in 1..in_order.size {
     earlier = in_order[i - 1]
     later = in_order[i]
@@ -73,10 +134,16 @@ fn check_calvings(in_order: [Calving], edit problems: List<Problem>) {
 
 fn tests_in_order(results: [TestResult], edit problems: List<Problem>) -> List<TestDay> {
   claim is_in_date_order(result)
+  claim (old problems).is_prefix_of(problems)
+  claim (problems.size == old problems.size) == results_agree(results)
 
   in_order = results.sorted_by(each => each.test.date)
+  proof permutation_distinct(in_order, results, each => each.test.date)
   var tests = List<TestDay>()
   for i, each in in_order {
+    invariant tests.last()?.date == in_order.get(i - 1)?.test.date
+    invariant (problems.size == old problems.size) == results_agree(in_order[..i])
+
     if tests.last() is some(previous) and previous.date >= each.test.date {
       message = "cow {each.cow} has a test on the same date on line {in_order[i - 1].line}"
       problems.push(Problem { source: :tests, line: each.line, message })
