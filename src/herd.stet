@@ -51,11 +51,33 @@ pub fn assemble(calvings: [Calving], results: [TestResult], edit problems: List<
   claim (old problems).is_prefix_of(problems)
   claim (problems.size == old problems.size) == records_agree(calvings, results)
 
+  // Each listed cow appears once, with all of her own records and nobody else's.
+  claim result.cows.all_distinct(cow => cow.name)
+  claim every calving in calvings {
+    any cow in result.cows { cow.name == calving.cow }
+  }
+
+  claim every cow in result.cows { cow.has_calvings(calvings_of(calvings, cow.name)) }
+  claim if problems.size == old problems.size {
+    every cow in result.cows { cow.has_results(results_of(results, cow.name)) }
+  }
+
   calvings_by_cow = calvings.group_by(calving => copy calving.cow)
   results_by_cow = results.group_by(result => copy result.cow)
   var cows = List<Cow>(), left_out = List<Problem>()
   for name, own_calvings in calvings_by_cow {
     invariant (old problems).is_prefix_of(problems)
+    invariant cows.all_distinct(cow => cow.name)
+    invariant every cow in cows { not _rest.has(cow.name) }
+    invariant every calving in calvings {
+      _rest.has(calving.cow) or any cow in cows { cow.name == calving.cow }
+    }
+
+    invariant every cow in cows { cow.has_calvings(calvings_of(calvings, cow.name)) }
+    invariant if problems.size == old problems.size {
+      every cow in cows { cow.has_results(results_of(results, cow.name)) }
+    }
+
     invariant (problems.size == old problems.size) == every calving in calvings {
       _rest.has(calving.cow)
         or (calvings_agree(calvings_of(calvings, calving.cow))
@@ -97,12 +119,39 @@ spec fn results_agree(results: [TestResult]) -> Bool {
   results.all_distinct(each => each.test.date)
 }
 
+// Whether she has one lactation for each calving, with its dates, and no others.
+spec fn Cow.has_calvings(self, calvings: [Calving]) -> Bool {
+  is_permutation(
+    @lactations.map(each => (each.dates.calved, each.dates.dried_off)),
+    calvings.map(each => (each.calved, each.dried_off)),
+  )
+}
+
+spec fn Cow.has_results(self, results: [TestResult]) -> Bool {
+  every lactation in @lactations { is_drawn_from(lactation, results) }
+}
+
+// Whether it has just the tests from its milking days, and knows of any milk on its dry days.
+spec fn is_drawn_from(lactation: Lactation, results: [TestResult]) -> Bool {
+  every test in lactation.tests {
+    any each in results { each.test == test }
+  }
+    and every each in results {
+      lactation.tests.has(each.test) == lactation.dates.is_milked_on(each.test.date)
+    }
+    and lactation.gave_milk_while_dry == any each in results {
+      lactation.dates.is_dry_on(each.test.date) and each.test.milk > 0
+    }
+}
+
 fn assemble_cow(
   name: Str,
   calvings: [Calving],
   results: [TestResult],
   edit problems: List<Problem>,
 ) -> Cow {
+  claim result.name == name and result.has_calvings(calvings)
+  claim if results_agree(results) { result.has_results(results) }
   claim (old problems).is_prefix_of(problems)
   claim (problems.size == old problems.size)
     == (calvings_agree(calvings) and results_agree(results))
@@ -111,7 +160,17 @@ fn assemble_cow(
   proof permutation_distinct(in_order, calvings, calving => calving.calved)
   prove calvings_agree(in_order) == calvings_agree(calvings)
   check_calvings(in_order, edit problems)
-  Cow { name, lactations: split(in_order, tests_in_order(results, edit problems)) }
+  tests = tests_in_order(results, edit problems)
+  lactations = split(in_order, tests)
+  prove identical(
+    lactations.map(each => (each.dates.calved, each.dates.dried_off)),
+    in_order.map(each => (each.calved, each.dried_off)),
+  )
+  prove is_permutation(
+    in_order.map(each => (each.calved, each.dried_off)),
+    calvings.map(each => (each.calved, each.dried_off)),
+  )
+  Cow { name, lactations }
 }
 
 fn check_calvings(in_order: [Calving], edit problems: List<Problem>) {
@@ -134,6 +193,14 @@ fn check_calvings(in_order: [Calving], edit problems: List<Problem>) {
 
 fn tests_in_order(results: [TestResult], edit problems: List<Problem>) -> List<TestDay> {
   claim is_in_date_order(result)
+  claim every test in result {
+    any each in results { each.test == test }
+  }
+
+  claim if results_agree(results) {
+    every each in results { result.has(each.test) }
+  }
+
   claim (old problems).is_prefix_of(problems)
   claim (problems.size == old problems.size) == results_agree(results)
 
@@ -143,6 +210,13 @@ fn tests_in_order(results: [TestResult], edit problems: List<Problem>) -> List<T
   for i, each in in_order {
     invariant tests.last()?.date == in_order.get(i - 1)?.test.date
     invariant (problems.size == old problems.size) == results_agree(in_order[..i])
+    invariant every test in tests {
+      any other in results { other.test == test }
+    }
+
+    invariant if problems.size == old problems.size {
+      every other in in_order[..i] { tests.has(other.test) }
+    }
 
     if tests.last() is some(previous) and previous.date >= each.test.date {
       message = "cow {each.cow} has a test on the same date on line {in_order[i - 1].line}"
@@ -163,6 +237,12 @@ fn split(calvings: [Calving], tests: [TestDay]) -> List<Lactation> {
   claim every i, lactation in result {
     lactation.dates.calved == calvings[i].calved
       and lactation.dates.dried_off == calvings[i].dried_off
+  }
+
+  claim every lactation in result {
+    lactation.tests == tests.filter(test => lactation.dates.is_milked_on(test.date))
+      and lactation.gave_milk_while_dry
+        == any test in tests { lactation.dates.is_dry_on(test.date) and test.milk > 0 }
   }
 
   // A lactation never reaches past the next calving for a test, even with no dry-off date.
