@@ -46,25 +46,75 @@ spec fn records_agree(calvings: [Calving], results: [TestResult]) -> Bool {
   }
 }
 
+spec fn Cow.uses_of(self, test: TestDay) -> Int { @lactations.count(each => each.tests.has(test)) }
+
+spec fn is_used(each: TestResult, cows: [Cow]) -> Bool {
+  any cow in cows { cow.name == each.cow and cow.uses_of(each.test) == 1 }
+}
+
+spec fn is_unused(each: TestResult, cows: [Cow]) -> Bool {
+  every cow in cows { cow.name != each.cow or cow.uses_of(each.test) == 0 }
+}
+
+spec fn is_about(problem: Problem, each: TestResult) -> Bool {
+  problem.source is :tests and problem.line == each.line
+}
+
+spec fn is_reported(each: TestResult, left_out: [Problem]) -> Bool {
+  any problem in left_out { is_about(problem, each) }
+}
+
+// Whether each cow of the lactations file is there once, with a lactation for each of her calvings.
+spec fn has_all_calvings(cows: [Cow], calvings: [Calving]) -> Bool {
+  cows.all_distinct(cow => cow.name)
+    and every calving in calvings {
+      any cow in cows { cow.name == calving.cow }
+    }
+    and every cow in cows { cow.has_calvings(calvings_of(calvings, cow.name)) }
+}
+
+// Whether each cow's lactations are drawn from all of her own tests, and nobody else's.
+spec fn has_all_results(cows: [Cow], results: [TestResult]) -> Bool {
+  every cow in cows { cow.has_results(results_of(results, cow.name)) }
+}
+
 // Adds a problem for each record that contradicts another. The herd is then not to be reported on.
 pub fn assemble(calvings: [Calving], results: [TestResult], edit problems: List<Problem>) -> Herd {
   claim (old problems).is_prefix_of(problems)
   claim (problems.size == old problems.size) == records_agree(calvings, results)
+  claim has_all_calvings(result.cows, calvings)
+  claim if problems.size == old problems.size { has_all_results(result.cows, results) }
 
-  // Each listed cow appears once, with all of her own records and nobody else's.
-  claim result.cows.all_distinct(cow => cow.name)
-  claim every calving in calvings {
-    any cow in result.cows { cow.name == calving.cow }
-  }
-
-  claim every cow in result.cows { cow.has_calvings(calvings_of(calvings, cow.name)) }
+  // Each test is used in exactly one lactation of its own cow, or else its line is reported.
   claim if problems.size == old problems.size {
-    every cow in result.cows { cow.has_results(results_of(results, cow.name)) }
+    every each in results {
+      is_used(each, result.cows) or is_reported(each, result.left_out)
+    }
   }
+
+  // No test that's said to be left out is in a lactation.
+  claim every problem in result.left_out {
+    any each in results { is_about(problem, each) and is_unused(each, result.cows) }
+  }
+
+  cows = assemble_cows(calvings, results, edit problems)
+  left_out = tests_left_out(results, cows)
+  Herd { cows, left_out }
+}
+
+fn assemble_cows(
+  calvings: [Calving],
+  results: [TestResult],
+  edit problems: List<Problem>,
+) -> List<Cow> {
+  claim (old problems).is_prefix_of(problems)
+  claim (problems.size == old problems.size) == records_agree(calvings, results)
+  claim has_all_calvings(result, calvings)
+  claim if problems.size == old problems.size { has_all_results(result, results) }
 
   calvings_by_cow = calvings.group_by(calving => copy calving.cow)
   results_by_cow = results.group_by(result => copy result.cow)
-  var cows = List<Cow>(), left_out = List<Problem>()
+  var cows = List<Cow>()
   for name, own_calvings in calvings_by_cow {
     invariant (old problems).is_prefix_of(problems)
     invariant cows.all_distinct(cow => cow.name)
@@ -74,10 +124,7 @@ pub fn assemble(calvings: [Calving], results: [TestResult], edit problems: List<
     }
 
     invariant every cow in cows { cow.has_calvings(calvings_of(calvings, cow.name)) }
-    invariant if problems.size == old problems.size {
-      every cow in cows { cow.has_results(results_of(results, cow.name)) }
-    }
-
+    invariant if problems.size == old problems.size { has_all_results(cows, results) }
     invariant (problems.size == old problems.size) == every calving in calvings {
       _rest.has(calving.cow)
         or (calvings_agree(calvings_of(calvings, calving.cow))
@@ -88,22 +135,10 @@ pub fn assemble(calvings: [Calving], results: [TestResult], edit problems: List<
     prove identical(own_calvings, calvings_of(calvings, name))
     prove identical(own_results, results_of(results, name))
     prove any calving in calvings { calving.cow == name }
-    cow = assemble_cow(name, own_calvings, own_results, edit problems)
-    for result in own_results {
-      if why_left_out(result.test, cow.lactations) is some(reason) {
-        left_out.push(leave_out(result, reason))
-      }
-    }
-
-    cows.push(cow)
+    cows.push(assemble_cow(name, own_calvings, own_results, edit problems))
   }
 
-  for result in results {
-    if not calvings_by_cow.has(result.cow) { left_out.push(leave_out(result, :unknown_cow)) }
-  }
-
-  left_out.sort_by(problem => problem.line)
-  Herd { cows, left_out }
+  cows
 }
 
 // Whether one cow's calvings are on different dates, and none is before an earlier one's dry-off.
@@ -267,9 +302,53 @@ table Reason     | text: Str {
   dry            | "she was dry then"
 }
 
+fn tests_left_out(results: [TestResult], cows: [Cow]) -> List<Problem> {
+  proved require cows.all_distinct(cow => cow.name)
+  claim if has_all_results(cows, results) {
+    every each in results { is_used(each, cows) or is_reported(each, result) }
+  }
+
+  claim every problem in result {
+    any each in results { is_about(problem, each) and is_unused(each, cows) }
+  }
+
+  lactations_by_cow = Map.of(cows, cow => (copy cow.name, cow.lactations[..]))
+  prove every cow in cows {
+    lactations_by_cow.get(cow.name) is some(found) and identical(found, cow.lactations)
+  }
+
+  prove every name, _ in lactations_by_cow {
+    any cow in cows { cow.name == name }
+  }
+
+  prove every each in results {
+    if why_left_out(each.test, lactations_by_cow.get(each.cow) else []) is not none {
+      is_unused(each, cows)
+    }
+  }
+
+  results.filter_map(each => {
+    leave_out(each, try why_left_out(each.test, lactations_by_cow.get(each.cow) else []))
+  })
+}
+
+proof fn no_test_is_used_twice(cow: Cow, test: TestDay) {
+  about cow.uses_of(test)
+  claim cow.uses_of(test) <= 1
+
+  if cow.lactations.find_where(each => each.tests.has(test)) is some(at) {
+    count_differs_at(cow.lactations, at, each => each.tests.has(test), _ => false)
+  }
+}
+
 fn why_left_out(test: TestDay, lactations: [Lactation]) -> Reason? {
   claim (result is none) == lactations.any(each => each.dates.is_milked_on(test.date))
+  claim (result == :unknown_cow) == lactations.is_empty()
+  claim if result == :before_calving and are_consecutive(lactations) {
+    every each in lactations { test.date < each.dates.calved }
+  }
 
+  if lactations.is_empty() { return :unknown_cow }
   if lactations.any(each => each.dates.is_milked_on(test.date)) { return none }
   if lactations.any(each => each.dates.is_dry_on(test.date)) { :dry } else { :before_calving }
 }
