@@ -25,7 +25,15 @@ fn meaning(mark: Mark) -> Text {
   }
 }
 
+// Whether the text names every mark, and says "complete" just when there's none.
+spec fn is_status_of(text: Text, found: [Mark]) -> Bool {
+  text.starts_with("complete") == found.is_empty()
+    and (found.is_empty() or text == found.map(label).join(", "))
+}
+
 fn status(lactation: Lactation, found: [Mark]) -> Text {
+  claim is_status_of(result, found)
+
   if not found.is_empty() { return found.map(label).join(", ") }
   if lactation.days_counted() != cutoff_day { return "complete (dried off early)" }
   is_milking = lactation.dates.dried_off is none and lactation.dates.next_calving is none
@@ -46,39 +54,78 @@ fn kilograms(nanograms: Int) -> Total {
 fn date_text(date: DayNumber) -> Text { "{Date.from_day_number(date)}" }
 
 // The star keeps a marked total from passing for a full one when the eye runs down its column.
-fn table_row(name: Str, lactation: Lactation, found: [Mark]) -> List<Text> {
-  var row: List<Text> = [
+fn total_cell(total: Int?, is_marked: Bool) -> Text {
+  claim result.ends_with("*") == (is_marked and total is not none)
+  claim result[..result.size - 1]
+    == if total is some(nanograms) { "{kilograms(nanograms)}" } else { "-" }
+
+  nanograms = total else return "- "
+  star = if is_marked { "*" } else { " " }
+  "{kilograms(nanograms)}{star}"
+}
+
+fn table_row(name: Str, lactation: Lactation) -> List<Text> {
+  claim result.size == 9 and result[0] == name and result[1] == date_text(lactation.dates.calved)
+  claim result[5] == total_cell(lactation.total(:milk), not marks.of(lactation).is_empty())
+  claim result[6] == total_cell(lactation.total(:fat), not marks.of(lactation).is_empty())
+  claim result[7] == total_cell(lactation.total(:protein), not marks.of(lactation).is_empty())
+  claim is_status_of(result[8], marks.of(lactation))
+
+  found = marks.of(lactation)
+  is_marked = not found.is_empty()
+  [
     name,
     date_text(lactation.dates.calved),
     lactation.dates.dried_off.map(date_text) else "-",
     lactation.days_counted().map(days => "{days}") else "-",
     "{lactation.tests_counted()}",
+    total_cell(lactation.total(:milk), is_marked),
+    total_cell(lactation.total(:fat), is_marked),
+    total_cell(lactation.total(:protein), is_marked),
+    status(lactation, found),
   ]
-
-  star = if found.is_empty() { " " } else { "*" }
-  for component in Component.all {
-    row.push(lactation.total(component).map(total => "{kilograms(total)}{star}") else "- ")
-  }
-
-  row.push(status(lactation, found))
-  row
 }
 
-pub fn as_table(cows: [Cow]) -> Text {
-  var rows: List<List<Text>> = [
-    ["Cow", "Calved", "Dried off", "Days", "Tests", "Milk kg ", "Fat kg ", "Protein kg ", "Status"],
-  ]
-  var used = Set<Mark>()
+const headings: List<Text> = [
+  "Cow", "Calved", "Dried off", "Days", "Tests", "Milk kg ", "Fat kg ", "Protein kg ", "Status",
+]
+
+fn lined_up(rows: [List<Text>]) -> Text {
+  unicode.format_table(rows, [:left, :left, :left, :right, :right, :right, :right, :right])
+}
+
+fn table_rows(cows: [Cow]) -> List<List<Text>> {
+  claim result
+    == [headings]
+      + cows.flat_map(cow => cow.lactations.map(lactation => table_row(cow.name, lactation)))
+
+  var rows: List<List<Text>> = [headings]
   for cow in cows {
-    for lactation in cow.lactations {
-      found = marks.of(lactation)
-      used.extend(found)
-      rows.push(table_row(cow.name, lactation, found))
+    for lactation in cow.lactations { rows.push(table_row(cow.name, lactation)) }
+  }
+
+  rows
+}
+
+fn marks_used(cows: [Cow]) -> Set<Mark> {
+  claim every mark: Mark {
+    result.has(mark) == any cow in cows {
+      any lactation in cow.lactations { marks.of(lactation).has(mark) }
     }
   }
 
-  unicode.format_table(rows, [:left, :left, :left, :right, :right, :right, :right, :right])
-    + legend(used)
+  var used = Set<Mark>()
+  for cow in cows {
+    for lactation in cow.lactations { used.extend(marks.of(lactation)) }
+  }
+
+  used
+}
+
+pub fn as_table(cows: [Cow]) -> Text {
+  claim result.starts_with(lined_up(table_rows(cows)))
+
+  lined_up(table_rows(cows)) + legend(marks_used(cows))
 }
 
 fn legend(used: Set<Mark>) -> Text {
