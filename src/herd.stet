@@ -39,7 +39,7 @@ spec fn results_of(results: [TestResult], name: Text) -> [TestResult] {
 }
 
 // Whether no listed cow has records that contradict each other.
-spec fn records_agree(calvings: [Calving], results: [TestResult]) -> Bool {
+pub spec fn records_agree(calvings: [Calving], results: [TestResult]) -> Bool {
   every calving in calvings {
     calvings_agree(calvings_of(calvings, calving.cow))
       and results_agree(results_of(results, calving.cow))

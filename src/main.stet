@@ -40,6 +40,28 @@ fn list_problems(problems: [Problem], options: Options) {
 fn local_date() -> Date { zone.local(system.time_zone()).to_local(Clock.now()).date }
 
 fn run(options: Options) -> u8 {
+  // The herd is made of all the records that were read.
+  claim before herd.assemble(calvings, results, _) {
+    any records.read_calvings(_, _, _) returned rows { rows == calvings }
+      and any records.read_tests(_, _, _) returned rows { rows == results }
+  }
+
+  // There's no report if a row was bad, or if records contradict each other.
+  claim before io.with_stdout(_) {
+    any herd.assemble(calvings, results, problems) returned _ {
+      problems.is_empty() and herd.records_agree(calvings, results)
+    }
+  }
+
+  // Exit codes 0 and 1 mean that the whole report was printed, and the left-out tests listed.
+  claim if succeeds and result <= 1 {
+    any herd.assemble(_, _, _) returned assembled {
+      io.printed() == report.as_table(assembled.cows).bytes
+        and (result == 0) == assembled.left_out.is_empty()
+        and list_problems(assembled.left_out, options) called
+    }
+  }
+
   today = local_date()
   var problems = List<Problem>()
   calvings = records.read_calvings(io.read_text(options.lactations.path()), today, edit problems)
