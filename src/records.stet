@@ -30,6 +30,11 @@ type BadRow { message: Text }
 
 // Adds a problem for each row that it leaves out.
 pub fn read_calvings(text: Str, today: Date, edit problems: List<Problem>) -> List<Calving> {
+  claim (old problems).is_prefix_of(problems)
+  claim every calving in result {
+    calving.calved <= (calving.dried_off else calving.calved) <= today.day_number()
+  }
+
   var calvings = List<Calving>()
   each_row<LactationRow>(text, :lactations, edit problems, (line, row) => {
     calved = past_date("calved", row.calved, today)
@@ -46,6 +51,9 @@ pub fn read_calvings(text: Str, today: Date, edit problems: List<Problem>) -> Li
 
 // Adds a problem for each row that it leaves out.
 pub fn read_tests(text: Str, today: Date, edit problems: List<Problem>) -> List<TestResult> {
+  claim (old problems).is_prefix_of(problems)
+  claim every each in result { each.test.date <= today.day_number() }
+
   var results = List<TestResult>()
   each_row<TestRow>(text, :tests, edit problems, (line, row) => {
     date = past_date("date", row.date, today)
@@ -62,6 +70,9 @@ pub fn read_tests(text: Str, today: Date, edit problems: List<Problem>) -> List<
 
 // A dry-off that's only planned would make an unfinished lactation look complete.
 fn past_date(column: Str, date: Date, today: Date) -> DayNumber {
+  claim fails == (date.day_number() > today.day_number())
+  claim if succeeds { result == date.day_number() }
+
   if date > today { fail BadRow { message: "{column}: {date} is in the future" } }
   date.day_number()
 }

@@ -78,3 +78,49 @@ test "a broken file is refused" {
   expect test_problems("{header}A,2026-01-01,30,5,4,3\nA,x,1,1,1\n")
     == ["2: a row has a different number of cells than the header"]
 }
+
+test "a file whose meaning would have to be guessed is refused" {
+  expect test_problems("cow,date,milk_kg,fat_pct,protein_pct,{each("milk_kg", " Milk_KG")}\n")
+    == ["1: two columns have the same name"]
+  expect test_problems("{header}\"A,2026-01-01,30,4,3\nA,2026-01-02,30,4,3\n")
+    == ["2: a quote isn't closed"]
+}
+
+// The cells are in the order of `header`, and then there's a note.
+table Line       | cells: Str                           | is_read: Bool | is_refused: Bool {
+  good           | "A,2026-01-01,30,4,3,"               | true          | false
+  no_milk        | "A,2026-01-01,0,0,0,"                | true          | false
+  like_a_comment | "#7,2026-01-01,30,4,3,"              | true          | false
+  two_line_note  | "A,2026-01-01,30,4,3,\"lame\nleft\"" | true          | false
+  empty          | ""                                   | false         | false
+  blank_cells    | " ,,, ,,"                            | false         | false
+  only_a_note    | ",,,,,sold"                          | false         | true
+  only_a_cow     | "A,,,,,"                             | false         | true
+  no_cow         | ",2026-01-01,30,4,3,"                | false         | true
+  no_protein     | "A,2026-01-01,30,4,,"                | false         | true
+  decimal_comma  | "A,2026-01-01,\"1,000\",4,3,"        | false         | true
+  ambiguous_date | "A,01/02/2026,30,4,3,"               | false         | true
+  tomorrow       | "A,2026-07-01,30,4,3,"               | false         | true
+}
+
+test "each row that isn't blank is read or refused, by its own line" (
+  lines: List<Line>,
+  is_windows: Bool,
+  has_last_break: Bool,
+) {
+  line_break = if is_windows { "\r\n" } else { "\n" }
+  var text = "{header.trim()},note", accepted = List<Int>(), refused = List<Int>()
+  for line in lines {
+    text.add(line_break)
+    number = text.count("\n") + 1
+    if line.is_read { accepted.push(number) }
+    if line.is_refused { refused.push(number) }
+    text.add(line.cells)
+  }
+
+  if has_last_break { text.add(line_break) }
+  var problems = List<Problem>()
+  results = read_tests(text, today(), edit problems)
+  expect results.map(result => result.line) == accepted
+  expect problems.map(problem => problem.line) == refused
+}
