@@ -59,3 +59,50 @@ test "records that contradict each other are problems" {
   expect herd_of([("A", 0, none)], [("A", 5), ("A", 1), ("A", 5)]).1
     == ["tests 3: cow A has a test on the same date on line 1"]
 }
+
+// With so few names and dates, records often clash, or fall on each other's boundaries.
+type Name = ann | bea | cat
+type NearDate = Int where 0 <= it <= 11
+type FewCalvings = List<(Name, NearDate, NearDate?)> where it.size <= 5
+type FewTests = List<(Name, NearDate)> where it.size <= 8
+
+test "jumbled records are sorted out as they would be by hand" (
+  spells: FewCalvings,
+  visits: FewTests,
+) {
+  var calvings = List<(Str, DayNumber, DayNumber?)>(), tests = List<(Str, DayNumber)>()
+  for (cow, calved, days) in spells {
+    calvings.push((cow.name, calved, days.map(n => DayNumber(calved + n))))
+  }
+
+  for (cow, date) in visits { tests.push((cow.name, date)) }
+  (herd, problems) = herd_of(calvings, tests)
+
+  var names = List<Text>()
+  for (cow, _, _) in calvings { names.push_unique(cow) }
+  expect herd.cows.map(cow => cow.name) == names
+
+  var left_out = List<Text>(), repeats = List<Text>()
+  for i, (cow, date) in tests {
+    if reason_by_hand(cow, date, calvings) is some(reason) {
+      left_out.push(
+        "tests {i + 1}: left out the test of cow {cow} on {Date.from_day_number(date)}: {reason}"
+      )
+    }
+
+    if names.has(cow) and tests[..i].find_last_where(other => other == tests[i]) is some(at) {
+      repeats.push("tests {i + 1}: cow {cow} has a test on the same date on line {at + 1}")
+    }
+  }
+
+  expect problems.filter(problem => problem.starts_with("tests")).sorted() == repeats.sorted()
+  if problems.is_empty() { expect described(herd.left_out) == left_out }
+}
+
+fn reason_by_hand(cow: Str, date: DayNumber, calvings: [(Str, DayNumber, DayNumber?)]) -> Text? {
+  own = calvings.filter(calving => calving.0 == cow)
+  if own.is_empty() { return "she isn't in the lactations file" }
+  earlier = own.filter(calving => calving.1 <= date)
+  latest = earlier.max_by(calving => calving.1) else return "it's before her first listed calving"
+  if latest.2 is some(dried_off) and dried_off < date { "she was dry then" } else { none }
+}

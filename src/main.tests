@@ -62,10 +62,18 @@ test "the report matches the model" (ann: Life, bea: Life, seed: u64) with scena
   case.add_cow("Ann", ann)
   case.add_cow("Bea", bea)
   rng.shuffle(edit case.tests)
+
+  // One of Ann's rows has to stay first, since that's what puts her first in the report.
+  rng.shuffle(edit case.lactations[..ann.size])
+  rng.shuffle(edit case.lactations[min(ann.size, 1)..])
   with_files(case.lactations.join("\n"), case.tests.join("\n"), () => {
     result = run_command("l t")
-    (table, _) = result.stdout.cut_text("\n\n")
+    (table, legend) = result.stdout.cut_text("\n\n")
     expect table.lines()[1..].map(line => line.words().list().join(" ")) == case.report
+    for label in ["UNFINISHED", "NO DRY-OFF DATE", "UNTESTED", "BARELY TESTED", "MILK WHILE DRY"] {
+      expect (legend else "").contains("\n{label}  ") == table.contains(label)
+    }
+
     expect result.stderr.lines().size == case.tests_left_out
     expect result.exit_code == if case.tests_left_out == 0 { 0 } else { 1 }
   })
@@ -83,6 +91,16 @@ test "a test that's left out is named, and the totals are still printed" with sc
     expect result.exit_code == 1
     expect result.stdout.contains(" 200.0*     8.0*         6.0*  BARELY TESTED, MILK WHILE DRY\n")
     expect result.stderr == "t:3: left out the test of cow Ann on 2025-01-11: she was dry then\n"
+  })
+}
+
+test "a name has to match exactly, apart from spaces around it" with scenarios {
+  with_files("007,2025-01-01,", " 007 ,2025-01-10,20,4,3\n7,2025-01-20,90,4,3", () => {
+    result = run_command("l t")
+    expect result.exit_code == 1
+    expect result.stdout.contains(" 200.0* ")
+    expect result.stderr
+      == "t:3: left out the test of cow 7 on 2025-01-20: she isn't in the lactations file\n"
   })
 }
 

@@ -15,3 +15,10 @@ awk 'BEGIN {
 "$PROGRAM" lactations.csv tests.csv > out
 [ "$(grep -c ' 305  *10  *9150\.0  *366\.0  *274\.5  *complete$' out)" = 100000 ]
 [ "$(wc -l < out)" -eq 100001 ]
+
+# With no calvings, every test is left out, and none of those messages may be lost.
+head -n 1 lactations.csv > none.csv
+code=0
+"$PROGRAM" none.csv tests.csv > out 2> err || code=$?
+[ "$code" = 1 ]
+awk -F: '$2 != NR + 1 { wrong = 1 } END { exit wrong || NR != 1000000 }' err
