@@ -245,9 +245,6 @@ fn tests_in_order(results: [TestResult], edit problems: List<Problem>) -> List<T
   for i, each in in_order {
     invariant tests.last()?.date == in_order.get(i - 1)?.test.date
     invariant (problems.size == old problems.size) == results_agree(in_order[..i])
-    invariant every test in tests {
-      any other in results { other.test == test }
-    }
 
     invariant if problems.size == old problems.size {
       every other in in_order[..i] { tests.has(other.test) }

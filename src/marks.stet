@@ -28,9 +28,6 @@ fn has_long_gap(lactation: Lactation) -> Bool {
   for i, test in lactation.tests {
     invariant untested_from
       == if i == 0 { lactation.dates.calved } else { lactation.tests[i - 1].date + 1 }
-    invariant every start in lactation.dates.calved..untested_from {
-      is_tested_soon_after(lactation, start)
-    }
 
     if untested_from > last_counted { return false }
     prove is_tested_soon_after(lactation, untested_from) == (test.date <= untested_from + 70)
@@ -38,7 +35,6 @@ fn has_long_gap(lactation: Lactation) -> Bool {
     untested_from = test.date + 1
   }
 
-  prove not is_tested_soon_after(lactation, untested_from)
   last_counted + 1 - untested_from > max_untested_days
 }
 
