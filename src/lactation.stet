@@ -45,7 +45,12 @@ pub fn Dates.is_milked_on(self, date: DayNumber) -> Bool {
   @covers(date) and not (@dried_off is some(last) and last < date)
 }
 
-pub fn Dates.is_dry_on(self, date: DayNumber) -> Bool { @covers(date) and not @is_milked_on(date) }
+pub fn Dates.is_dry_on(self, date: DayNumber) -> Bool {
+  claim result
+    == ((@dried_off else date) < date and @calved <= date < (@next_calving else (date + 1)))
+
+  @covers(date) and not @is_milked_on(date)
+}
 
 pub type Lactation {
   pub readonly dates: Dates,
