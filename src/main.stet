@@ -46,7 +46,7 @@ fn run(options: Options) -> u8 {
       and any records.read_tests(_, _, _) returned rows { rows == results }
   }
 
-  // There's no report if a row was bad, or if records contradict each other.
+  // There's no report if a problem was already on the list, or if records contradict each other.
   claim before io.with_stdout(_) {
     any herd.assemble(calvings, results, problems) returned _ {
       problems.is_empty() and herd.records_agree(calvings, results)

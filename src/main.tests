@@ -116,6 +116,17 @@ test "bad records are all listed, and no totals are printed" with scenarios {
   })
 }
 
+test "one bad row in either file stops the report" with scenarios {
+  (calving, test, problem) = each(
+    ("\nDot,2025-01-02,2025-01-01", "", "l:7: she's dried off before she calved"),
+    ("", "\nAnn,2025-03-01,-20,4,3", "t:15: milk_kg: must be 0 to 1000"),
+  )
+  stderr = "{problem}\nlactation: no totals, because of 1 problem\n"
+  with_files(sample_lactations + calving, sample_tests + test, () => {
+    expect run_command("l t") == CommandResult { exit_code: 2, stderr }
+  })
+}
+
 test "today is the local date" with scenarios {
   with_files("Ann,2027-03-01,", "", () => {
     expect run_command("l t").exit_code == 0
