@@ -1,4 +1,5 @@
 // The line through one lactation's test days, for one of milk, fat and protein.
+must not panic
 
 pub const cutoff_day = 305
 

@@ -3,6 +3,8 @@ import time { Date }
 import ./lactation { Dates, Lactation, TestDay, is_in_date_order }
 import ./records { Calving, Problem, TestResult }
 
+must only panic explicitly
+
 part herd_spec
 
 pub type Cow { pub readonly name: Text, pub readonly lactations: List<Lactation> }

@@ -2,6 +2,8 @@
 import time { DayNumber }
 import ./curve { CountedDay, Curve, Day, Nanograms, Point, cutoff_day }
 
+must not panic
+
 // No cow comes near this limit, which keeps the exact arithmetic in range.
 pub type Kilograms = Decimal(3) where 0 <= it <= 1000
 pub type Percent = Decimal(3) where 0 <= it <= 100

@@ -2,6 +2,8 @@
 import ./curve { cutoff_day }
 import ./lactation { Lactation }
 
+must not panic
+
 pub const min_tests = 3
 pub const max_untested_days = 70  // One missed monthly test passes, and two in a row don't.
 
