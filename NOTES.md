@@ -23,11 +23,12 @@
 - A cow's name has to match exactly, apart from spaces around it. So 007 and 7 are two cows.
 - A date after today's local date is refused, so a planned dry-off can't finish a lactation.
 - A test needs all three numbers. Milk is 0 to 1,000 kg, and fat and protein add up to at most 100%.
-- Two tests of a cow on one date are refused, even if they agree, and so are two calvings.
+- Two tests of a listed cow on one date are refused, even if they agree, and so are two calvings.
 - A dry-off date has to be on or after its calving date, and before the next one.
 - A test of 0 kg in a lactation is a real yield, and the line goes down to it. On a dry day it's left
   out like any other test, but the lactation isn't marked.
 - Dry periods are known only from the lactations file. If a dry-off and the next calving are both
   missing, the two lactations look like one, which is marked only if it has a long gap in its tests.
+- A column's name may be in any case, with spaces around it. Two columns of one name are refused.
 - Rows whose cells are all blank are skipped. A break in the CSV itself, such as a row with too few
   cells, stops the reading of that file, so later mistakes show up only on the next run.

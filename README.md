@@ -68,12 +68,38 @@ Proved, for any lactation:
   no dry-off date, it runs through day 305 or her last test.
 - Of the cow's tests, a lactation uses exactly those from its calving through its dry-off that come
   before her next calving.
-- A lactation with no mark has all 305 days or every day through dry-off, at least 3 tests, and no
-  more than 70 counted days in a row without one. Just those with no dry-off date and no test on day
-  305 or later are marked UNFINISHED or NO DRY-OFF DATE.
-- A total is rounded to the nearest 0.1 kg.
+- Each mark is given exactly when the table of marks above says, and a gap that crosses day 305
+  counts in full. So a lactation with no mark has all 305 days or every day through dry-off, at
+  least 3 tests, and no more than 70 counted days in a row without one. And one that's finished and
+  regularly tested, with no milk while dry, has no mark.
+- Working out its totals and marks can't overflow or index out of range.
 
-Only tested: reading the files, matching records to cows and putting calvings in order, the
-messages, printing each total with its star and marks, and that a well-tested lactation isn't called
-BARELY TESTED. The tests compare whole reports with a separate model in exact fractions, and run a
-million test days through the built program.
+Proved, for any records that were read:
+- They're found to contradict each other exactly when a listed cow has two calvings or two tests on
+  one date, or a dry-off that isn't before a later calving. Then no report is printed.
+- Otherwise each listed cow appears once, with one lactation for each of her calvings, in date
+  order. No lactation has another cow's test, or one from the date of a later calving or after it.
+- Each test is then used in exactly one lactation of its own cow, or else its line is on the list of
+  those left out. Only unused tests are on that list.
+- No record has a date after today, or a dry-off before its own calving.
+
+Proved, of the report:
+- There's one row for each lactation, with its cow, its calving date, and its milk, fat and protein
+  in that order, each rounded to the nearest 0.1 kg.
+- A total is starred exactly when its lactation has a mark. The status then lists just those marks,
+  and otherwise begins with "complete".
+- A run on your files ends with 0 or 1 only after printing that whole report, and with 0 only if no
+  test was left out.
+
+The proofs stop at these jobs, which are only tested:
+- Reading: that each row of a file is read correctly or refused, that a good one is accepted, and
+  finding today's date. Also that a bad row stops the report, and that sound files get one.
+- Wording and layout: the headings, the marks' names, the legend, how dates are written, the `Dried
+  off`, `Days` and `Tests` cells, the words after "complete", lining up the columns, and the order
+  of the cows.
+- The messages: their words and order, the lines that they give for bad or contradictory rows, and
+  writing them to standard error. Exit codes 2 and 3 are only tested as well.
+
+The proofs cover runs that finish. Overflow in rounding a total is checked as the program runs. The
+tests compare whole reports with a separate model in exact fractions, try jumbled and contradictory
+records, and run a million test days through the built program.
