@@ -228,6 +228,17 @@ fn tests_left_out(results: [TestResult], cows: [Cow]) -> List<Problem> {
     }
   }
 
+  // A test on a milking day is in that lactation, and can't be in a second one.
+  prove if has_all_results(cows, results) {
+    every each in results {
+      every cow in cows {
+        if cow.name == each.cow and why_left_out(each.test, cow.lactations) is none {
+          cow.uses_of(each.test) == 1
+        }
+      }
+    }
+  }
+
   results.filter_map(each => {
     leave_out(each, try why_left_out(each.test, lactations_by_cow.get(each.cow) else []))
   })
