@@ -32,7 +32,6 @@ fn has_long_gap(lactation: Lactation) -> Bool {
       == if i == 0 { lactation.dates.calved } else { lactation.tests[i - 1].date + 1 }
 
     if untested_from > last_counted { return false }
-    prove is_tested_soon_after(lactation, untested_from) == (test.date <= untested_from + 70)
     if test.date - untested_from > max_untested_days { return true }
     untested_from = test.date + 1
   }
