@@ -86,6 +86,12 @@ test "a file whose meaning would have to be guessed is refused" {
     == ["2: a quote isn't closed"]
 }
 
+test "ditto marks don't hide the rows between them" {
+  rows = "A,2026-01-01,10,4,3,lame\nA,2026-01-02,10,4,3,\"\nA,2026-01-03,90,4,3,\"\n"
+  expect test_problems("{header.trim()},note\n{rows}")
+    == ["3: a quote that opens here takes in the rows below it"]
+}
+
 // The cells are in the order of `header`, and then there's a note.
 table Line       | cells: Str                           | is_read: Bool | is_refused: Bool {
   good           | "A,2026-01-01,30,4,3,"               | true          | false
