@@ -130,3 +130,47 @@ test "each row that isn't blank is read or refused, by its own line" (
   expect results.map(result => result.line) == accepted
   expect problems.map(problem => problem.line) == refused
 }
+
+// What someone may type in a column of notes. Only a spreadsheet can be trusted to pair its quotes.
+table Note  | cell: Str                                  | has_stray_quote: Bool {
+  blank     | ""                                         | false
+  plain     | "lame"                                     | false
+  quoted    | "\"lame, left\""                           | false
+  list      | "\"lame, left,\nfed hay, oats, a, b, c, d\"" | false
+  diary     | "\"2026-01-01, lame\n2026-01-02, better\"" | false
+  ditto     | "\""                                       | true
+  left_open | "\"lame"                                   | true
+  inches    | "cut of 2\""                               | true
+}
+
+type FewNotes = List<Note> where it.size <= 6
+type Position = Int where 0 <= it <= 5
+
+fn with_note(row: Str, note: Note, position: Position) -> Text {
+  var cells: List<Text> = row.split(',').map(cell => copy cell)
+  cells.insert(min(position, cells.size), note.cell)
+  "{cells.join(",")}\n"
+}
+
+test "whatever the notes say, a file is read in full or refused" (
+  heading: Note,
+  notes: FewNotes,
+  position: Position,
+) {
+  var lactations = with_note("cow,calved,dried_off", heading, position)
+  var tests = with_note(header.trim(), heading, position), cows = List<Text>()
+  for i, note in notes {
+    cows.push("{i}")
+    lactations.add(with_note("{i},2026-01-01,", note, position))
+    tests.add(with_note("{i},2026-01-01,30,4,3", note, position))
+  }
+
+  var problems = List<Problem>()
+  calvings = read_calvings(lactations, today(), edit problems)
+  results = read_tests(tests, today(), edit problems)
+  expect calvings.map(each => each.cow) == cows or problems.any(each => each.source is :lactations)
+  expect results.map(each => each.cow) == cows or problems.any(each => each.source is :tests)
+  if not heading.has_stray_quote and not notes.any(note => note.has_stray_quote) {
+    expect problems.is_empty()
+  }
+}
