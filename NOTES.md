@@ -32,3 +32,6 @@
 - A column's name may be in any case, with spaces around it. Two columns of one name are refused.
 - Rows whose cells are all blank are skipped. A break in the CSV itself, such as a row with too few
   cells, stops the reading of that file, so later mistakes show up only on the next run.
+- A quoted cell may have several lines, unless they look like rows of the file, each with a date and
+  enough cells. That's refused, since it's what two stray quotes, such as ditto marks, make of the
+  rows between them.

@@ -28,6 +28,8 @@ TestRow is csv.Csv
 
 type BadRow { message: Text }
 
+const runaway_quote = "a quote that opens here takes in the rows below it"
+
 // Adds a problem for each row that it leaves out.
 pub fn read_calvings(text: Str, today: Date, edit problems: List<Problem>) -> List<Calving> {
   claim (old problems).is_prefix_of(problems)
@@ -86,7 +88,12 @@ fn each_row<Row: csv.Csv + Owned>(
 ) {
   {
     var reader = csv.named_reader(text, ',')
-    reader.rename_columns(name => name.trim().lower_ascii())
+    if hides_rows(reader.names) {
+      problems.push(Problem { source, line: reader.line, message: runaway_quote })
+      return
+    }
+
+    reader.rename_columns(normalized)
     missing = csv.column_names<Row>().filter(name => not reader.names.has(name))
     if not missing.is_empty() {
       problems.push(Problem { source, line: 1, message: "the header lacks {missing.join(", ")}" })
@@ -95,6 +102,11 @@ fn each_row<Row: csv.Csv + Owned>(
 
     while reader.next() {
       if reader.row.all(cell => cell.is_blank()) { continue }
+      if hides_rows(reader.row) {
+        problems.push(Problem { source, line: reader.line, message: runaway_quote })
+        continue
+      }
+
       handle(reader.line, decode<Row>(reader)) catch e {
         problems.push(Problem { source, line: reader.line, message: e.message })
       }
@@ -102,6 +114,21 @@ fn each_row<Row: csv.Csv + Owned>(
   } catch e {
     problems.push(Problem { source, line: e.line, message: "{e.kind.message()}" })
   }
+}
+
+fn normalized(cell: Str) -> Text { cell.trim().lower_ascii() }
+
+// Two stray quotes, such as ditto marks, make one valid cell of all that's between them. What gives
+// it away is that several of the row's lines could each be a row.
+fn hides_rows(row: [Text]) -> Bool {
+  row.any(cell => cell.has('\n'))
+    and row.join(",").lines().count(line => looks_like_row(line, row.size)) > 1
+}
+
+// Each record has a date, and each header has a column called cow.
+fn looks_like_row(line: Str, columns: Int) -> Bool {
+  cells = line.split(',').map(normalized)
+  cells.size >= columns and cells.any(cell => cell == "cow" or Date.parse(cell) is not none)
 }
 
 fn decode<Row: csv.Csv + Owned>(reader: csv.Reader) -> Row {
