@@ -1,6 +1,6 @@
 // These tests run the real main on a simulated machine, whose clock says 2027-03-01 09:00 UTC.
 import random
-import server/scenarios { CommandResult, run_command, start_command }
+import server/scenarios { CommandResult, run_command, start_command, write_file }
 import ./model { Case, Story }
 
 fn with_files(lactations: Str, tests: Str, scene: fn()) {
@@ -101,6 +101,18 @@ test "a name has to match exactly, apart from spaces around it" with scenarios {
     expect result.stdout.contains(" 200.0* ")
     expect result.stderr
       == "t:3: left out the test of cow 7 on 2025-01-20: she isn't in the lactations file\n"
+  })
+}
+
+test "any kind of space around a name is ignored" with scenarios {
+  space = each(" ", "\t", "\u{a0}", "\u{202f}", "\u{3000}")
+  lactations = sample_lactations.replace("Cat,2026", "Cat{space},2026")
+  tests = sample_tests.replace("Bea", "{space}Bea")
+  with_files(sample_lactations, sample_tests, () => {
+    expected = run_command("l t")
+    write_file("l", "cow,{space}calved{space},dried_off\n{lactations}")
+    write_file("t", "cow,date,milk_kg,fat_pct,protein_pct\n{tests}")
+    expect run_command("l t") == expected
   })
 }
 

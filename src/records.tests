@@ -72,6 +72,11 @@ test "a calving's dates have to be past, and in order" {
   ]
 }
 
+test "a name that's only a no-break space is blank" {
+  expect calving_problems("\u{a0},2026-01-01,") == ["2: cow: can't be blank"]
+  expect test_problems("{header}\u{a0},2026-01-01,30,4,3") == ["2: cow: can't be blank"]
+}
+
 test "a broken file is refused" {
   expect test_problems("cow,date,milk_kg\n") == ["1: the header lacks fat_pct, protein_pct"]
   expect test_problems("") == ["1: the header lacks cow, date, milk_kg, fat_pct, protein_pct"]
