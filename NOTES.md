@@ -20,7 +20,8 @@
 ## Other rules
 - Cows are listed in the order that they first appear in the lactations file, and each cow's
   lactations by date.
-- A cow's name has to match exactly, apart from spaces around it. So 007 and 7 are two cows.
+- A cow's name has to match exactly, apart from any kind of space around it. So 007 and 7 are two
+  cows.
 - A date after today's local date is refused, so a planned dry-off can't finish a lactation.
 - A test needs all three numbers. Milk is 0 to 1,000 kg, and fat and protein add up to at most 100%.
 - Two tests of a listed cow on one date are refused, even if they agree, and so are two calvings.

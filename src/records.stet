@@ -1,6 +1,7 @@
 // Reads the two CSV files, and checks what can be checked in one row alone.
 import csv
 import time { Date, DayNumber }
+import unicode
 import ./lactation { Kilograms, Percent, TestDay }
 
 pub type Source = lactations | tests
@@ -11,7 +12,7 @@ pub data Problem { source: Source, line: Int, message: Text }
 pub data Calving { line: Int, cow: Text, calved: DayNumber, dried_off: DayNumber? }
 pub data TestResult { line: Int, cow: Text, test: TestDay }
 
-type CowName = Text where not it.is_empty(), "can't be blank"
+type CowName = Text where not it.is_blank(), "can't be blank"
 
 data LactationRow { cow: CowName, calved: Date, dried_off: Date? }
 LactationRow is csv.Csv
@@ -45,7 +46,7 @@ pub fn read_calvings(text: Str, today: Date, edit problems: List<Problem>) -> Li
       fail BadRow { message: "she's dried off before she calved" }
     }
 
-    calvings.push(Calving { line, cow: row.cow, calved, dried_off })
+    calvings.push(Calving { line, cow: unicode.trim(row.cow), calved, dried_off })
   })
 
   calvings
@@ -64,7 +65,7 @@ pub fn read_tests(text: Str, today: Date, edit problems: List<Problem>) -> List<
     }
 
     test = TestDay { date, milk: row.milk_kg, fat: row.fat_pct, protein: row.protein_pct }
-    results.push(TestResult { line, cow: row.cow, test })
+    results.push(TestResult { line, cow: unicode.trim(row.cow), test })
   })
 
   results
@@ -116,7 +117,7 @@ fn each_row<Row: csv.Csv + Owned>(
   }
 }
 
-fn normalized(cell: Str) -> Text { cell.trim().lower_ascii() }
+fn normalized(cell: Str) -> Text { unicode.trim(cell).lower_ascii() }
 
 // Two stray quotes, such as ditto marks, make one valid cell of all that's between them. What gives
 // it away is that several of the row's lines could each be a row.
