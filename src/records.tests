@@ -84,6 +84,15 @@ test "a broken file is refused" {
     == ["2: a row has a different number of cells than the header"]
 }
 
+test "a blank row is skipped, whatever its length, and even above the header" {
+  expect test_problems("{header}A,2026-01-01,30,4,3\n \n") == []
+  expect test_problems(",,,,\n{header}A,2026-01-01,30,4,3\n") == []
+}
+
+test "a header that lacks a column is named by its own line" {
+  expect test_problems("\n\ncow,date,milk_kg,fat_pct\n") == ["3: the header lacks protein_pct"]
+}
+
 test "a file whose meaning would have to be guessed is refused" {
   expect test_problems("cow,date,milk_kg,fat_pct,protein_pct,{each("milk_kg", " Milk_KG")}\n")
     == ["1: two columns have the same name"]
