@@ -188,3 +188,40 @@ test "whatever the notes say, a file is read in full or refused" (
     expect problems.is_empty()
   }
 }
+
+table Blank | cell: Str {
+  empty     | ""
+  spaces    | " \t"
+  no_break  | "\u{a0}"
+  quoted    | "\" \""
+}
+
+type BlankRow = List<Blank> where it.size <= 8
+
+test "blank rows, anywhere and of any length, change nothing but the line numbers" (
+  lines: List<Line>,
+  blank_rows: List<(Size, BlankRow)>,
+  is_header_sound: Bool,
+  is_windows: Bool,
+  has_byte_order_mark: Bool,
+) {
+  var rows: List<Text> = lines.map(line => copy line.cells)
+  rows.insert(0, if is_header_sound { "{header.trim()},note" } else { "cow,date" })
+  var padded = copy rows
+  for (at, blanks) in blank_rows {
+    padded.insert(at % (padded.size + 1), blanks.map(blank => blank.cell).join(","))
+  }
+
+  start = if has_byte_order_mark { "\u{feff}" } else { "" }
+  line_break = if is_windows { "\r\n" } else { "\n" }
+  expect outcomes(start + padded.join(line_break)) == outcomes(start + rows.join(line_break))
+}
+
+// What was read and refused, each after the text of the line that it names.
+fn outcomes(text: Str) -> List<Text> {
+  lines = text.trim_prefix("\u{feff}").lines()
+  var problems = List<Problem>()
+  results = read_tests(text, today(), edit problems)
+  results.map(each => "{lines[each.line - 1]}: {each.cow} {each.test}")
+    + problems.map(each => "{lines[each.line - 1]}: {each.message}")
+}
