@@ -31,8 +31,9 @@
 - Dry periods are known only from the lactations file. If a dry-off and the next calving are both
   missing, the two lactations look like one, which is marked only if it has a long gap in its tests.
 - A column's name may be in any case, with spaces around it. Two columns of one name are refused.
-- Rows whose cells are all blank are skipped. A break in the CSV itself, such as a row with too few
-  cells, stops the reading of that file, so later mistakes show up only on the next run.
+- Rows whose cells are all blank are skipped, whatever their length, and even above the header.
+- A break in the CSV itself, such as a row with too few cells, stops the reading of that file, so
+  later mistakes show up only on the next run.
 - A quoted cell may have several lines, unless they look like rows of the file, each with a date and
   enough cells. That's refused, since it's what two stray quotes, such as ditto marks, make of the
   rows between them.

@@ -87,8 +87,9 @@ fn each_row<Row: csv.Csv + Owned>(
   edit problems: List<Problem>,
   handle: fn(Int, Row) fails BadRow,
 ) {
+  cleared = with_blank_rows_emptied(text)
   {
-    var reader = csv.named_reader(text, ',')
+    var reader = csv.named_reader(cleared, ',')
     if hides_rows(reader.names) {
       problems.push(Problem { source, line: reader.line, message: runaway_quote })
       return
@@ -97,11 +98,13 @@ fn each_row<Row: csv.Csv + Owned>(
     reader.rename_columns(normalized)
     missing = csv.column_names<Row>().filter(name => not reader.names.has(name))
     if not missing.is_empty() {
-      problems.push(Problem { source, line: 1, message: "the header lacks {missing.join(", ")}" })
+      message = "the header lacks {missing.join(", ")}"
+      problems.push(Problem { source, line: reader.line, message })
       return
     }
 
     while reader.next() {
+      // A blank row is still here if it has a line break between quotes.
       if reader.row.all(cell => cell.is_blank()) { continue }
       if hides_rows(reader.row) {
         problems.push(Problem { source, line: reader.line, message: runaway_quote })
@@ -115,6 +118,18 @@ fn each_row<Row: csv.Csv + Owned>(
   } catch e {
     problems.push(Problem { source, line: e.line, message: "{e.kind.message()}" })
   }
+}
+
+// The reader skips only empty lines. It would take any other blank row for the header, or refuse it
+// for its length. The line numbers stay the same.
+fn with_blank_rows_emptied(text: Str) -> Text {
+  text.split('\n')
+    .map(line => if line.split(',').all(is_blank_cell) { "" } else { line })
+    .join("\n")
+}
+
+fn is_blank_cell(written: Str) -> Bool {
+  written.is_blank() or (written.count("\"") == 2 and written.replace("\"", "").is_blank())
 }
 
 fn normalized(cell: Str) -> Text { unicode.trim(cell).lower_ascii() }

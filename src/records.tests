@@ -114,6 +114,7 @@ table Line       | cells: Str                           | is_read: Bool | is_ref
   two_line_note  | "A,2026-01-01,30,4,3,\"lame\nleft\"" | true          | false
   empty          | ""                                   | false         | false
   blank_cells    | " ,,, ,,"                            | false         | false
+  only_a_break   | ",,,,,\"\n\""                        | false         | false
   only_a_note    | ",,,,,sold"                          | false         | true
   only_a_cow     | "A,,,,,"                             | false         | true
   no_cow         | ",2026-01-01,30,4,3,"                | false         | true
