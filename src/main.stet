@@ -87,6 +87,9 @@ fn run(options: Options) -> u8 {
 }
 
 fn main() -> u8 {
+  // Once the files are named, exit codes 0 and 1 come only from `run`, and mean what it claims.
+  claim if result <= 1 and run called { run returned result }
+
   options = cli.read<Options>("lactation") catch e { return cli.report(e) }
   run(options) catch e { complain(exit_bad_input, "{e}") }
 }
