@@ -8,6 +8,22 @@
   days in a row without one. With monthly tests, that lets one be missed, but not two in a row.
 - **Should an unfinished lactation be projected to 305 days?** We say no. Its total stops at the
   last test and is marked, since a projection needs a breed's curves, which SPEC.md doesn't give.
+- **Should a calving that's missing from the file be looked for?** We say no: dry periods are known
+  only from the lactations file. If a dry-off and the next calving are both missing, two lactations
+  are joined, and marked only if the gap in the tests is over 70 days. So a cow that gave 5100.0 kg
+  by dry-off on day 255, and calved again on day 305, can show 6573.8 kg as "complete". The other
+  choice is to mark a sharp rise in milk late in a lactation.
+- **Is a 0 a real result?** We say yes, and the line goes down to it. If a herd writes 0 for a
+  missed test or a lost sample, each one takes a month's yield off a "complete" total. And zeros
+  written for a dry cow with no dry-off date count as tests, so they can make her "complete (not
+  dried off yet)". The other choice is to mark such a lactation.
+- **Should an unlikely number be refused?** We say only above 1,000 kg or 100%. So 200 typed for
+  20.0 turns 6100.0 kg into 11500.0 kg with no mark, and 0.04 typed for 4% passes too.
+- **Should a cow that was sold or died early be starred?** We say no. If that date is entered as her
+  dry-off, even 70 days are "complete (dried off early)". With no date she stays UNFINISHED.
+- **Are names that differ only in case, or in something invisible, one cow?** We say no. A test
+  under the wrong name is reported, but a calving under it just makes a second cow, and is then
+  missing from the first.
 
 ## Rules that must always hold
 1. A total is the sum of the daily yields, read off straight lines between neighboring tests.
@@ -26,11 +42,9 @@
 - A test needs all three numbers. Milk is 0 to 1,000 kg, and fat and protein add up to at most 100%.
 - Two tests of a listed cow on one date are refused, even if they agree, and so are two calvings.
 - A dry-off date has to be on or after its calving date, and before the next one.
-- A test of 0 kg in a lactation is a real yield, and the line goes down to it. On a dry day it's left
-  out like any other test, but the lactation isn't marked.
-- Dry periods are known only from the lactations file. If a dry-off and the next calving are both
-  missing, the two lactations look like one, which is marked only if it has a long gap in its tests.
-- A column's name may be in any case, with spaces around it. Two columns of one name are refused.
+- A test of 0 kg on a dry day is left out like any other test, but the lactation isn't marked.
+- A column's name may be in any case, with spaces around it. Two columns of one name are refused,
+  even if neither is used.
 - Rows whose cells are all blank are skipped, whatever their length, and even above the header.
 - A break in the CSV itself, such as a row with too few cells, stops the reading of that file, so
   later mistakes show up only on the next run.

@@ -61,6 +61,9 @@ rounded to 0.1 kg, and are starred if the lactation has any of these marks:
 | 3 | The report couldn't be written. |
 
 ## What's proved and what's tested
+The proofs take your files at their word. If both a dry-off and the next calving are missing, two
+lactations are joined, and the total may have no mark. Nor is there one for a mistyped number.
+
 Proved, for any lactation:
 - Percentages are turned into weights exactly. Each day's yield is on the line between the
   neighboring tests' weights, to the nanogram, or level with the first or last test outside them.
