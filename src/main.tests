@@ -1,5 +1,6 @@
 // These tests run the real main on a simulated machine, whose clock says 2027-03-01 09:00 UTC.
 import random
+import time { Date }
 import server/scenarios { CommandResult, run_command, start_command, write_file }
 import ./model { Case, Story }
 
@@ -82,6 +83,124 @@ test "the report matches the model" (ann: Life, bea: Life, seed: u64) with scena
 test "a cow that's tested past day 305 has a full total before she's dried off" with scenarios {
   with_files("Ann,2025-01-01,", sample_tests.lines()[..6].join("\n"), () => {
     expect run_command("l t").stdout.ends_with("182.6   complete (not dried off yet)\n")
+  })
+}
+
+// Returns a row of the tests file for each of these days of a lactation that began on 2024-01-01.
+fn tested(cow: Str, days: [Int], numbers: Str = "20,4,3") -> Text {
+  calved = Date.parse("2024-01-01") else panic("it's a date")
+  days
+    .map(day => "{cow},{Date.from_day_number(calved.day_number() + day - 1)},{numbers}\n")
+    .join("")
+}
+
+test "zeros written for a missed test star the totals" with scenarios {
+  tests = tested("Bella", [5, 65, 185, 245, 305]) + tested("Bella", [125], "0,0,0")
+  stdout = """
+    Cow    Calved      Dried off   Days  Tests  Milk kg   Fat kg   Protein kg   Status
+    Bella  2024-01-01  2024-10-31   305      6   4900.0*   196.0*       147.0*  UNLIKELY TEST
+
+    * Don't judge a cow by a starred total.
+    UNLIKELY TEST  A test has a 0 or an unlikely number. Correct it, or remove its row.
+
+    """
+  with_files("Bella,2024-01-01,2024-10-31", tests, () => {
+    expect run_command("l t") == CommandResult { stdout }
+  })
+}
+
+test "a slip in any one number stars all three totals" with scenarios {
+  var lactations = "", tests = ""
+  for (cow, numbers) in [
+    ("Bella", "200,4,3"),
+    ("Clover", "20,0.04,3"),
+    ("Daisy", "20,4,0"),
+    ("Fern", "20,4,3"),
+  ] {
+    lactations += "{cow},2024-01-01,2024-10-31\n"
+    tests += tested(cow, [5, 65, 185, 245, 305]) + tested(cow, [125], numbers)
+  }
+
+  stdout = """
+    Cow     Calved      Dried off   Days  Tests  Milk kg   Fat kg   Protein kg   Status
+    Bella   2024-01-01  2024-10-31   305      6  16900.0*   676.0*       507.0*  UNLIKELY TEST
+    Clover  2024-01-01  2024-10-31   305      6   6100.0*   196.5*       183.0*  UNLIKELY TEST
+    Daisy   2024-01-01  2024-10-31   305      6   6100.0*   244.0*       147.0*  UNLIKELY TEST
+    Fern    2024-01-01  2024-10-31   305      6   6100.0    244.0        183.0   complete
+
+    * Don't judge a cow by a starred total.
+    UNLIKELY TEST  A test has a 0 or an unlikely number. Correct it, or remove its row.
+
+    """
+  with_files(lactations, tests, () => { expect run_command("l t") == CommandResult { stdout } })
+}
+
+test "a number on a bound is likely, and one just past it isn't" with scenarios {
+  var lactations = "", tests = ""
+  for (cow, numbers) in [
+    ("Ada", "1,1,1"),
+    ("Bea", "100,15,15"),
+    ("Cleo", "0.999,4,3"),
+    ("Dot", "100.001,4,3"),
+    ("Eve", "20,15.001,3"),
+    ("Flo", "20,4,15.001"),
+    ("Gem", "20,4,0.999"),
+  ] {
+    lactations += "{cow},2024-01-01,2024-03-05\n"
+    tests += tested(cow, [5, 65]) + tested(cow, [35], numbers)
+  }
+
+  stdout = """
+    Cow   Calved      Dried off   Days  Tests  Milk kg   Fat kg   Protein kg   Status
+    Ada   2024-01-01  2024-03-05    65      3    730.0     28.3         21.3   complete (dried off early)
+    Bea   2024-01-01  2024-03-05    65      3   3700.0    478.0        471.0   complete (dried off early)
+    Cleo  2024-01-01  2024-03-05    65      3    730.0*    29.2*        21.9*  UNLIKELY TEST
+    Dot   2024-01-01  2024-03-05    65      3   3700.0*   148.0*       111.0*  UNLIKELY TEST
+    Eve   2024-01-01  2024-03-05    65      3   1300.0*   118.0*        39.0*  UNLIKELY TEST
+    Flo   2024-01-01  2024-03-05    65      3   1300.0*    52.0*       111.0*  UNLIKELY TEST
+    Gem   2024-01-01  2024-03-05    65      3   1300.0*    52.0*        27.0*  UNLIKELY TEST
+
+    * Don't judge a cow by a starred total.
+    UNLIKELY TEST  A test has a 0 or an unlikely number. Correct it, or remove its row.
+
+    """
+  with_files(lactations, tests, () => { expect run_command("l t") == CommandResult { stdout } })
+}
+
+test "an unlikely test after day 305 matters only if it shapes the totals" with scenarios {
+  lactations = """
+    Bella,2024-01-01,2024-12-15
+    Clover,2024-01-01,2024-12-15
+    Daisy,2024-01-01,2024-12-15
+    """
+  tests = [
+    tested("Bella", [5, 65, 125, 185, 245, 300, 340]) + tested("Bella", [310], "0,0,0"),
+    tested("Clover", [5, 65, 125, 185, 245, 300, 310]) + tested("Clover", [340], "0,0,0"),
+    tested("Daisy", [5, 65, 125, 185, 245, 305]) + tested("Daisy", [335], "0,0,0"),
+  ].join("")
+  stdout = """
+    Cow     Calved      Dried off   Days  Tests  Milk kg   Fat kg   Protein kg   Status
+    Bella   2024-01-01  2024-12-15   305      6   6070.0*   242.8*       182.1*  UNLIKELY TEST
+    Clover  2024-01-01  2024-12-15   305      6   6100.0    244.0        183.0   complete
+    Daisy   2024-01-01  2024-12-15   305      6   6100.0    244.0        183.0   complete
+
+    * Don't judge a cow by a starred total.
+    UNLIKELY TEST  A test has a 0 or an unlikely number. Correct it, or remove its row.
+
+    """
+  with_files(lactations, tests, () => { expect run_command("l t") == CommandResult { stdout } })
+}
+
+test "an unlikely test that's left out stars nothing" with scenarios {
+  tests = tested("Bella", [5, 65, 125, 185, 245]) + tested("Bella", [275], "0,0,0")
+  stdout = """
+    Cow    Calved      Dried off   Days  Tests  Milk kg   Fat kg   Protein kg   Status
+    Bella  2024-01-01  2024-09-11   255      5   5100.0    204.0        153.0   complete (dried off early)
+
+    """
+  stderr = "t:7: left out the test of cow Bella on 2024-10-01: she was dry then\n"
+  with_files("Bella,2024-01-01,2024-09-11", tests, () => {
+    expect run_command("l t") == CommandResult { exit_code: 1, stdout, stderr }
   })
 }
 
