@@ -116,7 +116,7 @@ pub fn Lactation.days_counted(self) -> CountedDay? {
   min(@day_of(@dates.dried_off else last_test.date), cutoff_day)
 }
 
-fn Lactation.curve(self, component: Component) -> Curve {
+pub fn Lactation.curve(self, component: Component) -> Curve {
   require not @tests.is_empty()
   claim result.points.size == @tests.size
   claim every i, test in @tests {

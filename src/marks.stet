@@ -1,5 +1,5 @@
 // The reasons not to judge a cow by a lactation's totals.
-import ./curve { cutoff_day }
+import ./curve { CountedDay, cutoff_day }
 import ./lactation { Lactation }
 
 must not panic
@@ -81,6 +81,18 @@ spec fn is_tested_regularly(lactation: Lactation) -> Bool {
     }
 }
 
+// Whether the day adds 1 to 100 kg of milk to the totals, of which 1% to 15% is fat, and the same
+// for protein. Rounding may add a nanogram.
+spec fn is_believable_on(lactation: Lactation, day: CountedDay) -> Bool {
+  if lactation.tests.is_empty() { return false }
+  milk = lactation.curve(:milk).yield_on(day)
+  fat = lactation.curve(:fat).yield_on(day)
+  protein = lactation.curve(:protein).yield_on(day)
+  1_000_000_000_000 <= milk <= 100_000_000_000_000
+    and milk <= fat * 100 < milk * 15 + 100
+    and milk <= protein * 100 < milk * 15 + 100
+}
+
 // Returns no marks for a lactation whose totals are complete.
 pub fn of(lactation: Lactation) -> List<Mark> {
   claim result.has(:unfinished) == (is_partial(lactation) and lactation.dates.next_calving is none)
@@ -120,6 +132,11 @@ pub fn of(lactation: Lactation) -> List<Mark> {
   }
 
   claim if result.is_empty() { not lactation.gave_milk_while_dry }
+
+  // Every day in it has a yield that a cow could give, whichever tests that came from.
+  claim if result.is_empty() and lactation.days_counted() is some(days) {
+    every day in 1..days + 1 { is_believable_on(lactation, day) }
+  }
 
   prove every i in 1..lactation.tests.size {
     start = lactation.tests[i - 1].date + 1
