@@ -13,12 +13,6 @@
   are joined, and marked only if the gap in the tests is over 70 days. So a cow that gave 5100.0 kg
   by dry-off on day 255, and calved again on day 305, can show 6573.8 kg as "complete". The other
   choice is to mark a sharp rise in milk late in a lactation.
-- **Is a 0 a real result?** We say yes, and the line goes down to it. If a herd writes 0 for a
-  missed test or a lost sample, each one takes a month's yield off a "complete" total. And zeros
-  written for a dry cow with no dry-off date count as tests, so they can make her "complete (not
-  dried off yet)". The other choice is to mark such a lactation.
-- **Should an unlikely number be refused?** We say only above 1,000 kg or 100%. So 200 typed for
-  20.0 turns 6100.0 kg into 11500.0 kg with no mark, and 0.04 typed for 4% passes too.
 - **Should a cow that was sold or died early be starred?** We say no. If that date is entered as her
   dry-off, even 70 days are "complete (dried off early)". With no date she stays UNFINISHED.
 - **Are names that differ only in case, or in something invisible, one cow?** We say no. A test
@@ -32,6 +26,8 @@
 4. Dry days add nothing, and tests on opposite sides of a dry period are never joined.
 5. A partial or barely tested total never looks like a complete one.
 6. No record is dropped or guessed at without my being told.
+7. UNLIKELY TEST is given exactly when README.md says, and a total that has it never looks complete.
+   The test is still used as written.
 
 ## Other rules
 - Cows are listed in the order that they first appear in the lactations file, and each cow's

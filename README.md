@@ -51,6 +51,9 @@ rounded to 0.1 kg, and are starred if the lactation has any of these marks:
 | UNTESTED | There are no tests, so no totals are shown. |
 | BARELY TESTED | Fewer than 3 tests by day 305, or over 70 days in a row without one. A gap between tests that crosses day 305 counts in full. |
 | MILK WHILE DRY | A test found milk between dry-off and her next calving, so a date is wrong or a calving is missing. |
+| UNLIKELY TEST | A test that shapes the totals has milk under 1 kg or over 100 kg, or fat or protein under 1% or over 15%. Those tests are all of hers through day 305 and, if there's none on day 305 itself, the first one after. The test is still used as written, so correct it or remove its row. |
+
+A wrong number inside those bounds, such as 52 typed for 25, passes with no mark.
 
 ## Exit codes
 | Code | Meaning |
@@ -62,7 +65,7 @@ rounded to 0.1 kg, and are starred if the lactation has any of these marks:
 
 ## What's proved and what's tested
 The proofs take your files at their word. If both a dry-off and the next calving are missing, two
-lactations are joined, and the total may have no mark. Nor is there one for a mistyped number.
+lactations are joined, and the total may have no mark.
 
 Proved, for any lactation:
 - Percentages are turned into weights exactly. Each day's yield is on the line between the
@@ -74,7 +77,9 @@ Proved, for any lactation:
 - Each mark is given exactly when the table of marks above says, and a gap that crosses day 305
   counts in full. So a lactation with no mark has all 305 days or every day through dry-off, at
   least 3 tests, and no more than 70 counted days in a row without one. And one that's finished and
-  regularly tested, with no milk while dry, has no mark.
+  regularly tested, with no milk while dry and no unlikely test, has no mark.
+- Each day in a total with no mark has 1 to 100 kg of milk, with 1% to 15% each of fat and protein,
+  to the nanogram.
 - Working out its totals and marks can't overflow or index out of range.
 
 Proved, for any records that were read:

@@ -98,6 +98,11 @@ pub fn Lactation.tests_counted(self) -> Int {
   @tests.count(test => @day_of(test.date) <= cutoff_day)
 }
 
+// Returns the position of her first test on day 305 or later.
+pub fn Lactation.test_reaching_cutoff(self) -> Size? {
+  @tests.find_where(test => @day_of(test.date) >= cutoff_day)
+}
+
 // Returns none if she was never tested. With no dry-off date, counting stops at her last test,
 // since she may have been dry on any day after it.
 pub fn Lactation.days_counted(self) -> CountedDay? {

@@ -71,7 +71,10 @@ test "the report matches the model" (ann: Life, bea: Life, seed: u64) with scena
     result = run_command("l t")
     (table, legend) = result.stdout.cut_text("\n\n")
     expect table.lines()[1..].map(line => line.words().list().join(" ")) == case.report
-    for label in ["UNFINISHED", "NO DRY-OFF DATE", "UNTESTED", "BARELY TESTED", "MILK WHILE DRY"] {
+    for label in [
+      "UNFINISHED", "NO DRY-OFF DATE", "UNTESTED", "BARELY TESTED", "MILK WHILE DRY",
+      "UNLIKELY TEST",
+    ] {
       expect (legend else "").contains("\n{label}  ") == table.contains(label)
     }
 

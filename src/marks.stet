@@ -1,13 +1,15 @@
 // The reasons not to judge a cow by a lactation's totals.
-import ./curve { CountedDay, cutoff_day }
-import ./lactation { Lactation }
+import ./curve { CountedDay, Curve, cutoff_day }
+import ./lactation { Lactation, TestDay }
 
 must not panic
+
+part marks_proof
 
 pub const min_tests = 3
 pub const max_untested_days = 70  // One missed monthly test passes, and two in a row don't.
 
-pub type Mark = unfinished | no_dry_off | untested | barely_tested | milk_while_dry
+pub type Mark = unfinished | no_dry_off | untested | barely_tested | milk_while_dry | unlikely_test
 
 // Whether days may be missing from the totals, because she has neither been dried off nor been
 // tested on day 305 or later.
@@ -39,6 +41,25 @@ fn has_long_gap(lactation: Lactation) -> Bool {
   last_counted + 1 - untested_from > max_untested_days
 }
 
+fn is_likely(test: TestDay) -> Bool {
+  claim result
+    == (1000 <= test.milk.units <= 100_000
+      and 1000 <= test.fat.units <= 15_000
+      and 1000 <= test.protein.units <= 15_000)
+
+  1 <= test.milk <= 100 and 1 <= test.fat <= 15 and 1 <= test.protein <= 15
+}
+
+// The first test on day 305 or later is the last that shapes the totals.
+fn has_unlikely_test(lactation: Lactation) -> Bool {
+  claim result
+    == any test in lactation.tests { shapes_totals(lactation, test) and not is_likely(test) }
+
+  tests = lactation.tests
+  last = lactation.test_reaching_cutoff() else return not tests.all(is_likely)
+  not tests[..last + 1].all(is_likely)
+}
+
 fn Mark.applies_to(self, lactation: Lactation) -> Bool {
   match self {
     :unfinished => is_partial(lactation) and lactation.dates.next_calving is none
@@ -47,6 +68,7 @@ fn Mark.applies_to(self, lactation: Lactation) -> Bool {
     :barely_tested => not lactation.tests.is_empty()
       and (lactation.tests_counted() < min_tests or has_long_gap(lactation))
     :milk_while_dry => lactation.gave_milk_while_dry
+    :unlikely_test => has_unlikely_test(lactation)
   }
 }
 
@@ -64,6 +86,12 @@ spec fn rests_on_long_gap(lactation: Lactation) -> Bool {
     not is_tested_soon_after(lactation, start)
       and (start + 70 < end or any test in lactation.tests { test.date > start })
   }
+}
+
+// Whether the test is on day 305 or before, or is the first one after with none on day 305 itself.
+spec fn shapes_totals(lactation: Lactation, test: TestDay) -> Bool {
+  day_305 = lactation.dates.calved + 304
+  test.date <= day_305 or not any other in lactation.tests { day_305 <= other.date < test.date }
 }
 
 // Whether she had 3 tests by day 305, and one at least every 71 days from calving until dry-off or,
@@ -103,6 +131,7 @@ pub fn of(lactation: Lactation) -> List<Mark> {
     == (not lactation.tests.is_empty()
       and (lactation.tests_counted() < 3 or rests_on_long_gap(lactation)))
   claim result.has(:milk_while_dry) == lactation.gave_milk_while_dry
+  claim result.has(:unlikely_test) == has_unlikely_test(lactation)
 
   // A gap that crosses day 305 counts in full, however few of its days are in the total.
   claim every i in 1..lactation.tests.size {
@@ -113,7 +142,9 @@ pub fn of(lactation: Lactation) -> List<Mark> {
   }
 
   // No doubt is cast on a finished lactation with sound records.
-  claim if is_tested_regularly(lactation) and not lactation.gave_milk_while_dry {
+  claim if is_tested_regularly(lactation)
+      and not lactation.gave_milk_while_dry
+      and lactation.tests.all(is_likely) {
     result.is_empty()
   }
 
@@ -141,6 +172,14 @@ pub fn of(lactation: Lactation) -> List<Mark> {
   prove every i in 1..lactation.tests.size {
     start = lactation.tests[i - 1].date + 1
     is_tested_soon_after(lactation, start) == (lactation.tests[i].date <= start + 70)
+  }
+
+  prove every day in 1..306 {
+    if not lactation.tests.is_empty() and not has_unlikely_test(lactation) {
+      is_believable_on(lactation, day)
+    }
+  } by {
+    likely_tests_are_believable(lactation, day)
   }
 
   Mark.all.filter(mark => mark.applies_to(lactation))

@@ -1,14 +1,17 @@
 import time { DayNumber }
-import ./lactation { Dates, Kilograms, TestDay }
+import ./lactation { Dates }
 
 // She calves on date 1, so a date is also a day of the lactation.
 fn marks_for(
   days: [DayNumber],
   dried_off: DayNumber? = none,
   next_calving: DayNumber? = none,
-  milk: Kilograms = 20,
+  no_milk_on: DayNumber? = none,
 ) -> List<Mark> {
-  tests = days.sorted().map(date => TestDay { date, milk, fat: 4, protein: 3 })
+  tests = days.sorted().map(date => {
+    TestDay { date, milk: if date == no_milk_on { 0 } else { 20 }, fat: 4, protein: 3 }
+  })
+
   of(Lactation(Dates { calved: 1, dried_off, next_calving }, tests))
 }
 
@@ -55,6 +58,21 @@ test "70 days without a test pass and 71 don't, across day 305 and up to it" {
 
 test "milk in the dry period casts doubt on the dry-off date" {
   expect marks_for([10, 20, 30, 41], dried_off: 40) == [:milk_while_dry]
-  expect marks_for([10, 20, 30, 41], dried_off: 40, milk: 0) == []
+  expect marks_for([10, 20, 30, 41], dried_off: 40, no_milk_on: 41) == []
   expect marks_for([10, 20, 30, 100], dried_off: 40, next_calving: 100) == []
+}
+
+test "an unlikely test counts through the first one on day 305 or later" {
+  early: List<DayNumber> = [30, 90, 150, 210, 270]
+  expect marks_for(early, dried_off: 280, no_milk_on: each(30, 150, 270)) == [:unlikely_test]
+  expect marks_for(early + [304, 306, 307], no_milk_on: each(304, 306)) == [:unlikely_test]
+  expect marks_for(early + [304, 306, 307], no_milk_on: 307) == []
+  expect marks_for(early + [305, 306], no_milk_on: 305) == [:unlikely_test]
+  expect marks_for(early + [305, 306], no_milk_on: 306) == []
+  expect marks_for([310, 340], no_milk_on: 310) == [:barely_tested, :unlikely_test]
+  expect marks_for([310, 340], no_milk_on: 340) == [:barely_tested]
+}
+
+test "an unlikely test in her next lactation doesn't count in this one" {
+  expect marks_for([10, 20, 30, 100], dried_off: 40, next_calving: 100, no_milk_on: 100) == []
 }

@@ -14,7 +14,29 @@ pub data Story {
   is_dry_off_recorded: Bool,
   dry_days: Days,
   is_tested_while_dry: Bool,
+  typing: Typing,
 } where visits.size <= 16
+
+// Drawn numbers are hardly ever all likely, so most stories bring them within the bounds.
+pub type Typing = careful | one_slip(u8) | careless
+
+fn as_typed(story: Story) -> Story {
+  visits = List.filled_by(story.visits.size, i => {
+    visit = story.visits[i]
+    match story.typing {
+      :careless => visit
+      :one_slip(at) if at % story.visits.size == i => visit
+      else => Visit {
+        ..visit,
+        milk: 1000 + visit.milk % 99_001,
+        fat: 1000 + visit.fat % 14_001,
+        protein: 1000 + visit.protein % 14_001,
+      }
+    }
+  })
+
+  Story { ..story, visits }
+}
 
 // The rows of the two files, and the words of each row of the report that they should give.
 pub data Case {
@@ -26,7 +48,7 @@ pub data Case {
 
 pub fn Case.add_cow(edit self, name: Str, stories: [Story]) {
   var eve = 0  // the date before she calves
-  for index, story in stories {
+  for index, story in stories.map(as_typed) {
     days = test_days(story)
     last_milked = max((days.last() else 0) + story.days_after_last_visit, 1)
     dried_off = if story.is_dry_off_recorded { date(eve + last_milked) } else { "" }
@@ -85,6 +107,8 @@ fn status_of(story: Story, counted: Int, is_latest: Bool, has_stray: Bool) -> Te
   }
 
   if has_stray { marks.push("MILK WHILE DRY") }
+  shaping = days.count(day => day <= 305) + if days.has(305) { 0 } else { 1 }
+  if story.visits.first_items(shaping).any(is_unlikely) { marks.push("UNLIKELY TEST") }
   if not marks.is_empty() { return marks.join(", ") }
   if counted < 305 { return "complete (dried off early)" }
   if is_latest and not story.is_dry_off_recorded {
@@ -92,6 +116,12 @@ fn status_of(story: Story, counted: Int, is_latest: Bool, has_stray: Bool) -> Te
   } else {
     "complete"
   }
+}
+
+fn is_unlikely(visit: Visit) -> Bool {
+  visit.milk < 1000
+    or visit.milk > 100_000
+    or [visit.fat, visit.protein].any(share => share < 1000 or share > 15_000)
 }
 
 fn longest_untested_run(days: [Int], counted: Int) -> Int {

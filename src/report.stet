@@ -12,6 +12,7 @@ table label(mark: Mark) -> Str {
   :untested       => "UNTESTED"
   :barely_tested  => "BARELY TESTED"
   :milk_while_dry => "MILK WHILE DRY"
+  :unlikely_test  => "UNLIKELY TEST"
 }
 
 fn meaning(mark: Mark) -> Text {
@@ -22,6 +23,7 @@ fn meaning(mark: Mark) -> Text {
     :barely_tested => "Fewer than {min_tests} tests, or over {max_untested_days} days without one. "
       + "The totals are rough."
     :milk_while_dry => "A test found milk after dry-off. A date is wrong, or a calving is missing."
+    :unlikely_test => "A test has a 0 or an unlikely number. Correct it, or remove its row."
   }
 }
 
