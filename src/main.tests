@@ -207,6 +207,75 @@ test "an unlikely test that's left out stars nothing" with scenarios {
   })
 }
 
+test "a gap near day 305 that could hide a dry period stars the totals" with scenarios {
+  tests = tested("Bella", [5, 65, 125, 185, 245]) + tested("Bella", [310], "35,4,3")
+  stdout = """
+    Cow    Calved      Dried off  Days  Tests  Milk kg   Fat kg   Protein kg   Status
+    Bella  2024-01-01  -           305      5   6522.3*   260.9*       195.7*  MAY HAVE CALVED
+
+    * Don't judge a cow by a starred total.
+    MAY HAVE CALVED  A gap in her tests near day 305 could hide a dry period. Check her dates.
+
+    """
+  with_files("Bella,2024-01-01,", tests, () => {
+    expect run_command("l t") == CommandResult { stdout }
+  })
+}
+
+test "such a gap has 40 days or more, and no dry-off date or later calving" with scenarios {
+  lactations = """
+    Ada,2024-01-01,
+    Bea,2024-01-01,
+    Cleo,2024-01-01,
+    Dot,2024-01-01,2024-11-25
+    Eve,2024-01-01,
+    Eve,2025-02-03,
+    Flo,2024-01-01,
+    """
+  tests = [
+    tested("Ada", [5, 65, 125, 185, 245, 280, 320]),
+    tested("Bea", [5, 65, 125, 185, 245, 280, 321]),
+    tested("Cleo", [5, 65, 125, 185, 245, 264, 305]),
+    tested("Dot", [5, 65, 125, 185, 245, 280, 321]),
+    tested("Eve", [5, 65, 125, 185, 245, 280, 321]),
+    tested("Flo", [5, 65, 125, 185, 245, 275, 305, 365]),
+  ].join("")
+  stdout = """
+    Cow   Calved      Dried off   Days  Tests  Milk kg   Fat kg   Protein kg   Status
+    Ada   2024-01-01  -            305      6   6100.0    244.0        183.0   complete (not dried off yet)
+    Bea   2024-01-01  -            305      6   6100.0*   244.0*       183.0*  MAY HAVE CALVED
+    Cleo  2024-01-01  -            305      7   6100.0*   244.0*       183.0*  MAY HAVE CALVED
+    Dot   2024-01-01  2024-11-25   305      6   6100.0    244.0        183.0   complete
+    Eve   2024-01-01  -            305      6   6100.0    244.0        183.0   complete
+    Eve   2025-02-03  -              -      0        -        -            -   UNFINISHED, UNTESTED
+    Flo   2024-01-01  -            305      7   6100.0    244.0        183.0   complete (not dried off yet)
+
+    * Don't judge a cow by a starred total.
+    UNFINISHED       Not dried off yet. The totals are partial, and stop at her last test.
+    UNTESTED         There are no tests, so there are no totals.
+    MAY HAVE CALVED  A gap in her tests near day 305 could hide a dry period. Check her dates.
+
+    """
+  with_files(lactations, tests, () => { expect run_command("l t") == CommandResult { stdout } })
+}
+
+test "several marks are in the same order in the status and the legend" with scenarios {
+  tests = tested("Bella", [5, 125, 185, 245, 335]) + tested("Bella", [65], "20,0,3")
+  stdout = """
+    Cow    Calved      Dried off  Days  Tests  Milk kg   Fat kg   Protein kg   Status
+    Bella  2024-01-01  -           305      5   6100.0*   196.0*       183.0*  BARELY TESTED, UNLIKELY TEST, MAY HAVE CALVED
+
+    * Don't judge a cow by a starred total.
+    BARELY TESTED    Fewer than 3 tests, or over 70 days without one. The totals are rough.
+    UNLIKELY TEST    A test has a 0 or an unlikely number. Correct it, or remove its row.
+    MAY HAVE CALVED  A gap in her tests near day 305 could hide a dry period. Check her dates.
+
+    """
+  with_files("Bella,2024-01-01,", tests, () => {
+    expect run_command("l t") == CommandResult { stdout }
+  })
+}
+
 test "a test that's left out is named, and the totals are still printed" with scenarios {
   with_files("Ann,2025-01-01,2025-01-10", "Ann,2025-01-05,20,4,3\nAnn,2025-01-11,90,4,3", () => {
     result = run_command("l t")
