@@ -164,6 +164,19 @@ pub fn of(lactation: Lactation) -> List<Mark> {
 
   claim if result.is_empty() { not lactation.gave_milk_while_dry }
 
+  // The lactations file may be behind. Suppose that she has since been dried off before day 305,
+  // had 40 dry days or more with no test, and calved on day 305 or later. Then the total has a
+  // mark.
+  claim every last_milked: Int, calved_again: Int {
+    if lactation.dates.dried_off is none
+        and lactation.dates.next_calving is none
+        and last_milked < lactation.dates.calved + 304 <= calved_again
+        and calved_again - last_milked - 1 >= 40
+        and not any test in lactation.tests { last_milked < test.date < calved_again } {
+      not result.is_empty()
+    }
+  }
+
   // Every day in it has a yield that a cow could give, whichever tests that came from.
   claim if result.is_empty() and lactation.days_counted() is some(days) {
     every day in 1..days + 1 { is_believable_on(lactation, day) }
