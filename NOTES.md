@@ -8,11 +8,6 @@
   days in a row without one. With monthly tests, that lets one be missed, but not two in a row.
 - **Should an unfinished lactation be projected to 305 days?** We say no. Its total stops at the
   last test and is marked, since a projection needs a breed's curves, which SPEC.md doesn't give.
-- **Should a calving that's missing from the file be looked for?** We say no: dry periods are known
-  only from the lactations file. If a dry-off and the next calving are both missing, two lactations
-  are joined, and marked only if the gap in the tests is over 70 days. So a cow that gave 5100.0 kg
-  by dry-off on day 255, and calved again on day 305, can show 6573.8 kg as "complete". The other
-  choice is to mark a sharp rise in milk late in a lactation.
 - **Should a cow that was sold or died early be starred?** We say no. If that date is entered as her
   dry-off, even 70 days are "complete (dried off early)". With no date she stays UNFINISHED.
 - **Are names that differ only in case, or in something invisible, one cow?** We say no. A test
@@ -23,15 +18,18 @@
 1. A total is the sum of the daily yields, read off straight lines between neighboring tests.
 2. Fat and protein are turned into weights first, and the lines are drawn between those weights.
 3. No day after day 305 is counted, though the first test after it still shapes the line.
-4. Dry days add nothing, and tests on opposite sides of a dry period are never joined.
+4. Dry days add nothing, and tests on opposite sides of a dry period are never joined. Dry
+   periods are known only from the lactations file.
 5. A partial or barely tested total never looks like a complete one.
 6. No record is dropped or guessed at without my being told.
-7. UNLIKELY TEST is given exactly when README.md says, and a total that has it never looks complete.
-   The test is still used as written.
+7. UNLIKELY TEST and MAY HAVE CALVED are given exactly when README.md says, and a total that has one
+   never looks complete.
+8. Those two marks change no total, day count, test count, other mark or exit code.
 
 ## Other rules
 - Cows are listed in the order that they first appear in the lactations file, and each cow's
   lactations by date.
+- A status and the legend list marks in the order of README.md's table.
 - A cow's name has to match exactly, apart from any kind of space around it. So 007 and 7 are two
   cows.
 - A date after today's local date is refused, so a planned dry-off can't finish a lactation.

@@ -52,8 +52,13 @@ rounded to 0.1 kg, and are starred if the lactation has any of these marks:
 | BARELY TESTED | Fewer than 3 tests by day 305, or over 70 days in a row without one. A gap between tests that crosses day 305 counts in full. |
 | MILK WHILE DRY | A test found milk between dry-off and her next calving, so a date is wrong or a calving is missing. |
 | UNLIKELY TEST | A test that shapes the totals has milk under 1 kg or over 100 kg, or fat or protein under 1% or over 15%. Those tests are all of hers through day 305 and, if there's none on day 305 itself, the first one after. The test is still used as written, so correct it or remove its row. |
+| MAY HAVE CALVED | She has no dry-off date and no later calving, and 40 or more days without a test lie between her last test before day 305 and her first on that day or later. They could hide a dry period, so check her dates. |
 
-A wrong number inside those bounds, such as 52 typed for 25, passes with no mark.
+The last two marks have limits:
+- A wrong number inside the bounds, such as 52 typed for 25, passes.
+- A dry period under 40 days can pass, and so can a missing calving before day 305. Nor is a gap
+  taken for a dry period once the lactation has a dry-off date or a later calving. Two lactations
+  are then joined, and the total may read "complete".
 
 ## Exit codes
 | Code | Meaning |
@@ -64,8 +69,7 @@ A wrong number inside those bounds, such as 52 typed for 25, passes with no mark
 | 3 | The report couldn't be written. |
 
 ## What's proved and what's tested
-The proofs take your files at their word. If both a dry-off and the next calving are missing, two
-lactations are joined, and the total may have no mark.
+The proofs take your files at their word, so a mistake that the marks miss still gives a wrong total.
 
 Proved, for any lactation:
 - Percentages are turned into weights exactly. Each day's yield is on the line between the
@@ -77,9 +81,12 @@ Proved, for any lactation:
 - Each mark is given exactly when the table of marks above says, and a gap that crosses day 305
   counts in full. So a lactation with no mark has all 305 days or every day through dry-off, at
   least 3 tests, and no more than 70 counted days in a row without one. And one that's finished and
-  regularly tested, with no milk while dry and no unlikely test, has no mark.
+  regularly tested has no mark, unless it has milk while dry, an unlikely test, or the gap that MAY
+  HAVE CALVED describes.
 - Each day in a total with no mark has 1 to 100 kg of milk, with 1% to 15% each of fat and protein,
   to the nanogram.
+- With no dry-off date and no later calving in the file, a total has a mark if she was really dried
+  off before day 305, had 40 or more dry days with no test, and calved on day 305 or later.
 - Working out its totals and marks can't overflow or index out of range.
 
 Proved, for any records that were read:

@@ -73,7 +73,7 @@ test "the report matches the model" (ann: Life, bea: Life, seed: u64) with scena
     expect table.lines()[1..].map(line => line.words().list().join(" ")) == case.report
     for label in [
       "UNFINISHED", "NO DRY-OFF DATE", "UNTESTED", "BARELY TESTED", "MILK WHILE DRY",
-      "UNLIKELY TEST",
+      "UNLIKELY TEST", "MAY HAVE CALVED",
     ] {
       expect (legend else "").contains("\n{label}  ") == table.contains(label)
     }

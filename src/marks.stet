@@ -8,8 +8,16 @@ part marks_proof
 
 pub const min_tests = 3
 pub const max_untested_days = 70  // One missed monthly test passes, and two in a row don't.
+const min_hidden_dry_days = 40
 
-pub type Mark = unfinished | no_dry_off | untested | barely_tested | milk_while_dry | unlikely_test
+pub type Mark =
+  | unfinished
+  | no_dry_off
+  | untested
+  | barely_tested
+  | milk_while_dry
+  | unlikely_test
+  | may_have_calved
 
 // Whether days may be missing from the totals, because she has neither been dried off nor been
 // tested on day 305 or later.
@@ -60,6 +68,22 @@ fn has_unlikely_test(lactation: Lactation) -> Bool {
   not tests[..last + 1].all(is_likely)
 }
 
+// Whether the line to day 305 could cross a dry period whose dates haven't been entered yet.
+fn may_have_calved(lactation: Lactation) -> Bool {
+  claim result
+    == (lactation.dates.dried_off is none
+      and lactation.dates.next_calving is none
+      and has_gap_at_cutoff(lactation))
+
+  if lactation.dates.dried_off is not none or lactation.dates.next_calving is not none {
+    return false
+  }
+
+  tests = lactation.tests
+  later = lactation.test_reaching_cutoff() else return false
+  later > 0 and tests[later].date - tests[later - 1].date - 1 >= min_hidden_dry_days
+}
+
 fn Mark.applies_to(self, lactation: Lactation) -> Bool {
   match self {
     :unfinished => is_partial(lactation) and lactation.dates.next_calving is none
@@ -69,6 +93,7 @@ fn Mark.applies_to(self, lactation: Lactation) -> Bool {
       and (lactation.tests_counted() < min_tests or has_long_gap(lactation))
     :milk_while_dry => lactation.gave_milk_while_dry
     :unlikely_test => has_unlikely_test(lactation)
+    :may_have_calved => may_have_calved(lactation)
   }
 }
 
@@ -92,6 +117,19 @@ spec fn rests_on_long_gap(lactation: Lactation) -> Bool {
 spec fn shapes_totals(lactation: Lactation, test: TestDay) -> Bool {
   day_305 = lactation.dates.calved + 304
   test.date <= day_305 or not any other in lactation.tests { day_305 <= other.date < test.date }
+}
+
+// Whether she has tests both before day 305 and from that day on, with 40 days or more between
+// the two groups.
+spec fn has_gap_at_cutoff(lactation: Lactation) -> Bool {
+  day_305 = lactation.dates.calved + 304
+  any test in lactation.tests { test.date < day_305 }
+    and any test in lactation.tests { test.date >= day_305 }
+    and every earlier in lactation.tests {
+      every later in lactation.tests {
+        if earlier.date < day_305 <= later.date { later.date - earlier.date > 40 }
+      }
+    }
 }
 
 // Whether she had 3 tests by day 305, and one at least every 71 days from calving until dry-off or,
@@ -132,6 +170,7 @@ pub fn of(lactation: Lactation) -> List<Mark> {
       and (lactation.tests_counted() < 3 or rests_on_long_gap(lactation)))
   claim result.has(:milk_while_dry) == lactation.gave_milk_while_dry
   claim result.has(:unlikely_test) == has_unlikely_test(lactation)
+  claim result.has(:may_have_calved) == may_have_calved(lactation)
 
   // A gap that crosses day 305 counts in full, however few of its days are in the total.
   claim every i in 1..lactation.tests.size {
@@ -144,7 +183,8 @@ pub fn of(lactation: Lactation) -> List<Mark> {
   // No doubt is cast on a finished lactation with sound records.
   claim if is_tested_regularly(lactation)
       and not lactation.gave_milk_while_dry
-      and lactation.tests.all(is_likely) {
+      and lactation.tests.all(is_likely)
+      and not may_have_calved(lactation) {
     result.is_empty()
   }
 

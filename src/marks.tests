@@ -44,14 +44,16 @@ test "70 days without a test pass and 71 don't, at the start, in the middle and 
 }
 
 test "a gap after day 305 matters only if its line reaches back into the total" {
-  expect marks_for([30, 90, 150, 210, 270, 304, 400]) == [:barely_tested]
+  expect marks_for([30, 90, 150, 210, 270, 304, 400]) == [:barely_tested, :may_have_calved]
   expect marks_for([30, 90, 150, 210, 270, 305, 400]) == []
   expect marks_for([30, 90, 150, 210, 270], dried_off: 500) == []
 }
 
 test "70 days without a test pass and 71 don't, across day 305 and up to it" {
-  expect marks_for([30, 90, 150, 210, 270, 304, 375]) == []
-  expect marks_for([30, 90, 150, 210, 270, 304, 376]) == [:barely_tested]
+  expect marks_for([30, 90, 150, 210, 270, 304, 375]) == [:may_have_calved]
+  expect marks_for([30, 90, 150, 210, 270, 304, 376]) == [:barely_tested, :may_have_calved]
+  expect marks_for([30, 90, 150, 210, 270, 304, 375], dried_off: 500) == []
+  expect marks_for([30, 90, 150, 210, 270, 304, 376], dried_off: 500) == [:barely_tested]
   expect marks_for([30, 90, 150, 210, 235], dried_off: 500) == []
   expect marks_for([30, 90, 150, 210, 234], dried_off: 500) == [:barely_tested]
 }
@@ -75,4 +77,17 @@ test "an unlikely test counts through the first one on day 305 or later" {
 
 test "an unlikely test in her next lactation doesn't count in this one" {
   expect marks_for([10, 20, 30, 100], dried_off: 40, next_calving: 100, no_milk_on: 100) == []
+}
+
+test "39 days without a test at day 305 pass and 40 don't, wherever they begin" {
+  last: DayNumber = each(265, 280, 304)
+  days: List<DayNumber> = [30, 90, 150, 210, 240, last]
+  expect marks_for(days + [last + 40]) == []
+  expect marks_for(days + [last + 41]) == [:may_have_calved]
+  expect marks_for(days + [last + 41], dried_off: 400) == []
+  expect marks_for(days + [last + 41], next_calving: 400) == []
+}
+
+test "a gap that's over before day 305 isn't taken for a dry period" {
+  expect marks_for([30, 90, 150, 210, 240, 304, 305]) == []
 }

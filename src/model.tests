@@ -109,6 +109,14 @@ fn status_of(story: Story, counted: Int, is_latest: Bool, has_stray: Bool) -> Te
   if has_stray { marks.push("MILK WHILE DRY") }
   shaping = days.count(day => day <= 305) + if days.has(305) { 0 } else { 1 }
   if story.visits.first_items(shaping).any(is_unlikely) { marks.push("UNLIKELY TEST") }
+  if is_latest
+      and not story.is_dry_off_recorded
+      and days.filter(day => day < 305).max() is some(before)
+      and days.filter(day => day >= 305).min() is some(after)
+      and after - before - 1 >= 40 {
+    marks.push("MAY HAVE CALVED")
+  }
+
   if not marks.is_empty() { return marks.join(", ") }
   if counted < 305 { return "complete (dried off early)" }
   if is_latest and not story.is_dry_off_recorded {

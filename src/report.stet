@@ -7,12 +7,13 @@ import ./lactation { Component, Lactation }
 import ./marks { Mark, max_untested_days, min_tests }
 
 table label(mark: Mark) -> Str {
-  :unfinished     => "UNFINISHED"
-  :no_dry_off     => "NO DRY-OFF DATE"
-  :untested       => "UNTESTED"
-  :barely_tested  => "BARELY TESTED"
-  :milk_while_dry => "MILK WHILE DRY"
-  :unlikely_test  => "UNLIKELY TEST"
+  :unfinished      => "UNFINISHED"
+  :no_dry_off      => "NO DRY-OFF DATE"
+  :untested        => "UNTESTED"
+  :barely_tested   => "BARELY TESTED"
+  :milk_while_dry  => "MILK WHILE DRY"
+  :unlikely_test   => "UNLIKELY TEST"
+  :may_have_calved => "MAY HAVE CALVED"
 }
 
 fn meaning(mark: Mark) -> Text {
@@ -24,6 +25,7 @@ fn meaning(mark: Mark) -> Text {
       + "The totals are rough."
     :milk_while_dry => "A test found milk after dry-off. A date is wrong, or a calving is missing."
     :unlikely_test => "A test has a 0 or an unlikely number. Correct it, or remove its row."
+    :may_have_calved => "A gap in her tests near day 305 could hide a dry period. Check her dates."
   }
 }
 
