@@ -1,18 +1,7 @@
 # Notes
 
 ## Open questions
-- **Is the dry-off date a milking day?** We say yes: it's the last day she was milked, so a cow can
-  be tested and dried off on the same day. The calving date is day 1. A herd that writes down the
-  first dry day instead gets one day's milk too much for a lactation under 305 days.
-- **How few tests are "barely tested"?** We say fewer than 3 in the first 305 days, or more than 70
-  days in a row without one. With monthly tests, that lets one be missed, but not two in a row.
-- **Should an unfinished lactation be projected to 305 days?** We say no. Its total stops at the
-  last test and is marked, since a projection needs a breed's curves, which SPEC.md doesn't give.
-- **Should a cow that was sold or died early be starred?** We say no. If that date is entered as her
-  dry-off, even 70 days are "complete (dried off early)". With no date she stays UNFINISHED.
-- **Are names that differ only in case, or in something invisible, one cow?** We say no. A test
-  under the wrong name is reported, but a calving under it just makes a second cow, and is then
-  missing from the first.
+None.
 
 ## Rules that must always hold
 1. A total is the sum of the daily yields, read off straight lines between neighboring tests.
@@ -27,11 +16,16 @@
 8. Those two marks change no total, day count, test count, other mark or exit code.
 
 ## Other rules
+- The dry-off date is a milking day, so a cow can be tested and dried off on the same day.
+- Barely tested is under 3 tests, or over 70 days without one.
+- An unfinished lactation isn't projected to 305 days.
+- A cow that left early, with that date as her dry-off, is "complete (dried off early)". With no
+  date she stays UNFINISHED.
 - Cows are listed in the order that they first appear in the lactations file, and each cow's
   lactations by date.
 - A status and the legend list marks in the order of README.md's table.
 - A cow's name has to match exactly, apart from any kind of space around it. So 007 and 7 are two
-  cows.
+  cows, and so are names that differ only in case, or in something invisible.
 - A date after today's local date is refused, so a planned dry-off can't finish a lactation.
 - A test needs all three numbers. Milk is 0 to 1,000 kg, and fat and protein add up to at most 100%.
 - Two tests of a listed cow on one date are refused, even if they agree, and so are two calvings.
