@@ -119,8 +119,22 @@ fn marks_used(cows: [Cow]) -> Set<Mark> {
   }
 
   var used = Set<Mark>()
-  for cow in cows {
-    for lactation in cow.lactations { used.extend(marks.of(lactation)) }
+  for i, cow in cows {
+    invariant every mark: Mark {
+      used.has(mark) == any done in cows[..i] {
+        any lactation in done.lactations { marks.of(lactation).has(mark) }
+      }
+    }
+
+    spec earlier = used
+    for j, lactation in cow.lactations {
+      invariant every mark: Mark {
+        used.has(mark)
+          == (earlier.has(mark) or any done in cow.lactations[..j] { marks.of(done).has(mark) })
+      }
+
+      used.extend(marks.of(lactation))
+    }
   }
 
   used
