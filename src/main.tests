@@ -59,6 +59,16 @@ test "a herd's report, worked out by hand" with scenarios {
 type Life = List<Story> where it.size <= 4
 
 test "the report matches the model" (ann: Life, bea: Life, seed: u64) with scenarios {
+  compare_with_model(ann, bea, seed)
+}
+
+// Few drawn lactations get as far as day 305 without a long gap, so these have a head start.
+test "the report matches the model around day 305" (ann: Life, bea: Life, seed: u64)
+    with scenarios {
+  compare_with_model(ann.map(model.from_day_300), bea.map(model.from_day_300), seed)
+}
+
+fn compare_with_model(ann: [Story], bea: [Story], seed: u64) {
   var case = Case {}, rng = random.new(seed)
   case.add_cow("Ann", ann)
   case.add_cow("Bea", bea)

@@ -38,6 +38,12 @@ fn as_typed(story: Story) -> Story {
   Story { ..story, visits }
 }
 
+// Puts the story's first few visits after sound ones on days 60, 120, 180, 240 and 300.
+pub fn from_day_300(story: Story) -> Story {
+  sound = Visit { days_skipped: 59, milk: 20_000, fat: 4000, protein: 3000 }
+  Story { ..story, visits: List.filled(5, sound) + story.visits.first_items(4) }
+}
+
 // The rows of the two files, and the words of each row of the report that they should give.
 pub data Case {
   lactations: List<Text> = [],
