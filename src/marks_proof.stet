@@ -35,7 +35,11 @@ proof fn line_stays_believable(milk: Curve, solid: Curve, next: Size, day: Count
   until = milk.points[next].day - day
   all_milk = milk.points[next - 1].weight * until + milk.points[next].weight * since
   all_solid = solid.points[next - 1].weight * until + solid.points[next].weight * since
+
+  // A weighted sum of the two tests keeps the shares that they both have.
   prove all_milk <= all_solid * 100 <= all_milk * 15
+
+  // Each yield is that sum divided by the days between the tests, and rounded up.
   prove (milk.yield_on(day) - 1) * (since + until)
     < all_milk
     <= milk.yield_on(day) * (since + until)
