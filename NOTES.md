@@ -14,11 +14,14 @@ None.
 7. UNLIKELY TEST and MAY HAVE CALVED are given exactly when README.md says, and a total that has one
    never looks complete.
 8. Those two marks change no total, day count, test count, other mark or exit code.
+9. A cow is ranked only on a complete total or a projection, and no marked lactation shapes the
+   herd's curve.
+10. A projection never looks like a complete total, and is never less than she has already given.
+11. Without `--rank`, nothing is projected.
 
 ## Other rules
 - The dry-off date is a milking day, so a cow can be tested and dried off on the same day.
 - Barely tested is under 3 tests, or over 70 days without one.
-- An unfinished lactation isn't projected to 305 days.
 - A cow that left early, with that date as her dry-off, is "complete (dried off early)". With no
   date she stays UNFINISHED.
 - Cows are listed in the order that they first appear in the lactations file, and each cow's
@@ -28,7 +31,7 @@ None.
   cows, and so are names that differ only in case, or in something invisible.
 - A date after today's local date is refused, so a planned dry-off can't finish a lactation.
 - A test needs all three numbers. Milk is 0 to 1,000 kg, and fat and protein add up to at most 100%.
-- Two tests of a listed cow on one date are refused, even if they agree, and so are two calvings.
+- A cow in the lactations file can't have two tests on one date, even if they agree, or two calvings.
 - A dry-off date has to be on or after its calving date, and before the next one.
 - A test of 0 kg on a dry day is left out like any other test, but the lactation isn't marked.
 - A column's name may be in any case, with spaces around it. Two columns of one name are refused,
@@ -39,3 +42,16 @@ None.
 - A quoted cell may have several lines, unless they look like rows of the file, each with a date and
   enough cells. That's refused, since it's what two stray quotes, such as ditto marks, make of the
   rows between them.
+- `--rank milk`, `fat` or `protein` prints a ranking in place of the report, with the report's
+  messages and exit codes. Any other word is a bad argument.
+- A ranking has a row for each cow's latest lactation, unless all her calvings, dry-offs and tests
+  are over 120 days before the newest test. Tests that were left out count, both as hers and as the
+  newest. With no tests, every cow is listed.
+- The herd's curve is each day's sum over all lactations with no mark and all 305 days, even earlier
+  ones and those of cows that the ranking doesn't list.
+- A lactation is projected if UNFINISHED is its only mark, its last test is on day 60 or later, and
+  the curve has at least 5 lactations. Each later day through day 305 gets that test's weight, times
+  the herd's yield on the day, divided by the herd's on the test's day. The total is rounded once.
+- Complete and projected totals are ranked together, highest first. Equal printed figures share a
+  rank and keep the report's order. The other listed cows follow, unranked, in the report's order.
+- % of herd compares her unrounded total with the ranked cows' unrounded mean, and a half goes up.
