@@ -1,12 +1,16 @@
-// lactation LACTATIONS TESTS
+// lactation [--rank milk|fat|protein] LACTATIONS TESTS
 //
-// Reads a herd's calving dates, dry-off dates and test days, and prints its 305-day totals.
+// Reads a herd's calving dates, dry-off dates and test days, and prints its 305-day totals, or
+// ranks its cows by them.
 import cli
 import io
 import system
 import time { Date }
 import zone
-import ./herd
+import ./herd { Cow }
+import ./lactation { Component }
+import ./ranking
+import ./ranking_report
 import ./records { Problem }
 import ./report
 
@@ -14,9 +18,12 @@ import ./report
 data Options {
   lactations: cli.File,  // a CSV file with the columns cow, calved, dried_off
   tests: cli.File,       // a CSV file with the columns cow, date, milk_kg, fat_pct, protein_pct
+  rank: Component?,      // rank each cow's latest lactation, in place of the report
 }
 
-Options is cli.Cli { lactations as "LACTATIONS", tests as "TESTS" }
+Options is cli.Cli {
+  lactations as "LACTATIONS", tests as "TESTS", rank as "--rank"
+}
 
 const exit_tests_left_out = 1
 const exit_bad_input = 2
@@ -39,6 +46,13 @@ fn list_problems(problems: [Problem], options: Options) {
 
 fn local_date() -> Date { zone.local(system.time_zone()).to_local(Clock.now()).date }
 
+fn output_for(cows: [Cow], rank: Component?) -> Text {
+  claim if rank is none { result == report.as_table(cows) }
+
+  component = rank else return report.as_table(cows)
+  ranking_report.as_table(ranking.of(cows, component))
+}
+
 fn run(options: Options) -> u8 {
   // The herd is made of all the records that were read.
   claim before herd.assemble(calvings, results, _) {
@@ -53,10 +67,11 @@ fn run(options: Options) -> u8 {
     }
   }
 
-  // Exit codes 0 and 1 mean that the whole report was printed, and the left-out tests listed.
+  // Exit codes 0 and 1 mean that the whole report or ranking was printed, and the left-out tests
+  // listed.
   claim if succeeds and result <= 1 {
     any herd.assemble(_, _, _) returned assembled {
-      io.printed() == report.as_table(assembled.cows).bytes
+      io.printed() == output_for(assembled.cows, options.rank).bytes
         and (result == 0) == assembled.left_out.is_empty()
         and list_problems(assembled.left_out, options) called
     }
@@ -76,7 +91,7 @@ fn run(options: Options) -> u8 {
     )
   }
 
-  output = report.as_table(assembled.cows)
+  output = output_for(assembled.cows, options.rank)
   io.with_stdout(add => add(output)) catch e {
     return complain(exit_output_lost, "the output is incomplete: {e}")
   }

@@ -363,3 +363,65 @@ test "a reader that goes away ends the tool with 141" with scenarios {
     expect process.wait_for_exit(1m) == 141
   })
 }
+
+test "each column gives its own order, and a marked latest lactation isn't ranked" with scenarios {
+  lactations = """
+    Ada,2023-01-01,2023-11-01
+    Ada,2024-01-01,
+    Bea,2024-01-01,2024-04-09
+    Cleo,2024-01-01,2024-04-09
+    Dot,2024-01-01,2024-04-09
+    """
+  tests = [
+    tested("Ada", [5, 35], "50,4,3"),
+    tested("Bea", [5, 35, 65], "30,3,3"),
+    tested("Cleo", [5, 35, 65], "20,6,3"),
+    tested("Dot", [5, 35, 65], "25,4,4"),
+  ].join("")
+  (column, cows) =
+    each(("milk", "Bea Dot Cleo Ada"), ("fat", "Cleo Dot Bea Ada"), ("protein", "Dot Bea Cleo Ada"))
+  with_files(lactations, tests, () => {
+    expect ranking_column("--rank {column} l t", 0) == "1 2 3 -"
+    expect ranking_column("--rank {column} l t", 1) == cows
+  })
+}
+
+// Runs the command, and returns the ranking's cells in one column, with spaces between them.
+fn ranking_column(arguments: Str, column: Size) -> Text {
+  stdout = run_command(arguments).stdout
+  (table, _) = stdout.cut_text("\n\n")
+  table.lines()[1..].map(line => copy line.words().list()[column]).join(" ")
+}
+
+test "equal printed figures share a rank, and keep the report's order" with scenarios {
+  var lactations = "", tests = ""
+
+  // Over 10 days, Ada's and Cleo's milk both come to 200.0 kg, and Dot's to 200.1.
+  for (cow, milk) in [("Ada", "19.995"), ("Bea", "19"), ("Cleo", "20.004"), ("Dot", "20.005")] {
+    lactations += "{cow},2024-01-01,2024-01-10\n"
+    tests += tested(cow, [1, 5, 10], "{milk},4,3")
+  }
+
+  with_files(lactations, tests, () => {
+    expect ranking_column("--rank milk l t", 0) == "1 2 2 4"
+    expect ranking_column("--rank milk l t", 1) == "Dot Ada Cleo Bea"
+  })
+}
+
+test "a ranking has the report's messages and exit codes" with scenarios {
+  (extra_test, exit_code) =
+    each(("", 0), ("\nEve,2025-03-01,20,4,3", 1), ("\nAnn,2025-03-01,-20,4,3", 2))
+  with_files(sample_lactations, sample_tests + extra_test, () => {
+    result = run_command("--rank fat l t")
+    expect result.exit_code == exit_code
+    expect result.stderr == run_command("l t").stderr
+    expect result.stdout.is_empty() == (exit_code == 2)
+  })
+}
+
+test "only milk, fat and protein can be ranked" with scenarios {
+  with_files("Bella,2024-01-01,2024-10-31", tested("Bella", [1, 61, 122, 183, 244, 305]), () => {
+    result = run_command(each("--rank cream l t", "--rank Milk l t", "--rank l t", "l t --rank"))
+    expect result.exit_code == 2 and result.stdout == ""
+  })
+}

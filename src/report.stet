@@ -35,7 +35,7 @@ spec fn is_status_of(text: Text, found: [Mark]) -> Bool {
     and (found.is_empty() or text == found.map(label).join(", "))
 }
 
-fn status(lactation: Lactation, found: [Mark]) -> Text {
+pub fn status(lactation: Lactation, found: [Mark]) -> Text {
   claim is_status_of(result, found)
 
   if not found.is_empty() { return found.map(label).join(", ") }
@@ -44,21 +44,25 @@ fn status(lactation: Lactation, found: [Mark]) -> Text {
   if is_milking { "complete (not dried off yet)" } else { "complete" }
 }
 
-type Total = Decimal(1)
+pub type Total = Decimal(1)
 
 const nanograms_per_tenth = 100_000_000_000
 
 // Rounds to the nearest tenth of a kilogram, and a half up.
-fn kilograms(nanograms: Int) -> Total {
+pub fn kilograms(nanograms: Int) -> Total {
   claim -50_000_000_000 < result.units * 100_000_000_000 - nanograms <= 50_000_000_000
 
   Total.units((nanograms + nanograms_per_tenth / 2).floor_div(nanograms_per_tenth))
 }
 
-fn date_text(date: DayNumber) -> Text { "{Date.from_day_number(date)}" }
+pub fn date_text(date: DayNumber) -> Text { "{Date.from_day_number(date)}" }
+
+pub fn days_cell(lactation: Lactation) -> Text {
+  lactation.days_counted().map(days => "{days}") else "-"
+}
 
 // The star keeps a marked total from passing for a full one when the eye runs down its column.
-fn total_cell(total: Int?, is_marked: Bool) -> Text {
+pub fn total_cell(total: Int?, is_marked: Bool) -> Text {
   claim result.ends_with("*") == (is_marked and total is not none)
   claim result[..result.size - 1]
     == if total is some(nanograms) { "{kilograms(nanograms)}" } else { "-" }
@@ -81,7 +85,7 @@ fn table_row(name: Str, lactation: Lactation) -> List<Text> {
     name,
     date_text(lactation.dates.calved),
     lactation.dates.dried_off.map(date_text) else "-",
-    lactation.days_counted().map(days => "{days}") else "-",
+    days_cell(lactation),
     "{lactation.tests_counted()}",
     total_cell(lactation.total(:milk), is_marked),
     total_cell(lactation.total(:fat), is_marked),

@@ -1,0 +1,47 @@
+// Lays out a ranking, with one row for each listed cow.
+import unicode
+import ./marks
+import ./ranking { Entry, Place, Ranking }
+import ./report { date_text, days_cell, status, total_cell }
+
+const headings: List<Text> = [
+  "Rank", "Cow", "Calved", "Days", "Tests", "Milk kg ", "Fat kg ", "Protein kg ", "Status",
+]
+
+fn ranked_row(place: Place) -> List<Text> {
+  score = place.score
+  lactation = score.entry.lactation
+  [
+    "{place.rank}",
+    score.entry.name,
+    date_text(lactation.dates.calved),
+    days_cell(lactation),
+    "{lactation.tests_counted()}",
+    total_cell(score.milk, false),
+    total_cell(score.fat, false),
+    total_cell(score.protein, false),
+    status(lactation, marks.of(lactation)),
+  ]
+}
+
+fn unranked_row(entry: Entry) -> List<Text> {
+  lactation = entry.lactation
+  [
+    "-",
+    entry.name,
+    date_text(lactation.dates.calved),
+    days_cell(lactation),
+    "{lactation.tests_counted()}",
+    "- ",
+    "- ",
+    "- ",
+    "not ranked: {status(lactation, marks.of(lactation))}",
+  ]
+}
+
+pub fn as_table(ranking: Ranking) -> Text {
+  unicode.format_table(
+    [headings] + ranking.ranked.map(ranked_row) + ranking.unranked.map(unranked_row),
+    [:right, :left, :left, :right, :right, :right, :right, :right],
+  )
+}
