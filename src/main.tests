@@ -425,3 +425,35 @@ test "only milk, fat and protein can be ranked" with scenarios {
     expect result.exit_code == 2 and result.stdout == ""
   })
 }
+
+test "a percentage that's exactly on a half goes up" with scenarios {
+  // Ada's 63 kg come in thirds, which nanograms can't hold. Bea's 49 kg are 87.5% of the mean.
+  tests = [
+    tested("Ada", [1], "8,4,3") + tested("Ada", [4], "9,4,3") + tested("Ada", [7], "10,4,3"),
+    tested("Bea", [1, 4, 7], "7,4,3"),
+  ].join("")
+  with_files("Ada,2024-01-01,2024-01-07\nBea,2024-01-01,2024-01-07", tests, () => {
+    expect ranking_column("--rank {each("milk", "fat", "protein")} l t", 8) == "113 88"
+  })
+}
+
+test "percentages come from the unrounded totals" with scenarios {
+  // Their fat is 0.12 kg and 0.06 kg, which are both printed as 0.1.
+  tests = tested("Ada", [1, 2, 3], "1,4,3") + tested("Bea", [1, 2, 3], "1,2,3")
+  with_files("Ada,2024-01-01,2024-01-03\nBea,2024-01-01,2024-01-03", tests, () => {
+    expect ranking_column("--rank fat l t", 0) == "1 1"
+    expect ranking_column("--rank fat l t", 8) == "133 67"
+  })
+}
+
+test "with no tests, every cow is listed and none is ranked" with scenarios {
+  stdout = """
+    Rank  Cow   Calved      Days  Tests  Milk kg   Fat kg   Protein kg   % of herd  Status
+       -  Una   2020-01-01     -      0        -        -            -           -  not ranked: UNTESTED
+       -  Vera  2024-01-01     -      0        -        -            -           -  not ranked: UNFINISHED, UNTESTED
+
+    """
+  with_files("Una,2020-01-01,2020-10-31\nVera,2024-01-01,", "", () => {
+    expect run_command("--rank fat l t") == CommandResult { stdout }
+  })
+}

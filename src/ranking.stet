@@ -1,4 +1,5 @@
 // Ranks each cow's latest lactation against the rest of the herd's.
+import ./estimate { Estimate }
 import ./herd { Cow }
 import ./lactation { Component, Lactation }
 import ./marks
@@ -7,10 +8,10 @@ import ./report { kilograms }
 // A cow with her latest lactation.
 pub data Entry { name: Text, lactation: Lactation }
 
-// An entry with the totals that it's ranked on, in nanograms.
-pub data Score { entry: Entry, milk: Int, fat: Int, protein: Int }
+// An entry with the totals that it's ranked on.
+pub data Score { entry: Entry, milk: Estimate, fat: Estimate, protein: Estimate }
 
-pub fn Score.total(self, component: Component) -> Int {
+pub fn Score.total(self, component: Component) -> Estimate {
   match component {
     :milk => @milk
     :fat => @fat
@@ -19,9 +20,9 @@ pub fn Score.total(self, component: Component) -> Int {
 }
 
 // The total as it's printed, in tenths of a kilogram. Cows that look level have to rank level.
-fn Score.figure(self, component: Component) -> Int { kilograms(@total(component)).units }
+fn Score.figure(self, component: Component) -> Int { kilograms(@total(component).most).units }
 
-pub data Place { rank: Int, score: Score }
+pub data Place { rank: Int, percent: i128, score: Score }
 
 pub data Ranking { ranked: List<Place>, unranked: List<Entry> }
 
@@ -43,21 +44,19 @@ fn score_of(entry: Entry) -> Score? {
   if not is_ranked(entry.lactation) { return none }
   Score {
     entry,
-    milk: full_total(entry.lactation, :milk),
-    fat: full_total(entry.lactation, :fat),
-    protein: full_total(entry.lactation, :protein),
+    milk: estimate.so_far(entry.lactation, :milk),
+    fat: estimate.so_far(entry.lactation, :fat),
+    protein: estimate.so_far(entry.lactation, :protein),
   }
-}
-
-fn full_total(lactation: Lactation, component: Component) -> Int {
-  lactation.total(component) else panic("an untested lactation has a mark")
 }
 
 // Cows with equal figures share a rank, and stay in the order that they came in.
 fn places(scores: [Score], component: Component) -> List<Place> {
+  least_sum = scores.sum(score => i128(score.total(component).least))
   in_order = scores.sorted_by(score => -score.figure(component))
   in_order.map(score => {
     ahead = in_order.partition_point(other => other.figure(component) > score.figure(component))
-    Place { rank: ahead + 1, score }
+    percent = score.total(component).percent_of_mean(least_sum, scores.size)
+    Place { rank: ahead + 1, percent, score }
   })
 }

@@ -5,7 +5,8 @@ import ./ranking { Entry, Place, Ranking }
 import ./report { date_text, days_cell, status, total_cell }
 
 const headings: List<Text> = [
-  "Rank", "Cow", "Calved", "Days", "Tests", "Milk kg ", "Fat kg ", "Protein kg ", "Status",
+  "Rank", "Cow", "Calved", "Days", "Tests", "Milk kg ", "Fat kg ", "Protein kg ", "% of herd",
+  "Status",
 ]
 
 fn ranked_row(place: Place) -> List<Text> {
@@ -17,9 +18,10 @@ fn ranked_row(place: Place) -> List<Text> {
     date_text(lactation.dates.calved),
     days_cell(lactation),
     "{lactation.tests_counted()}",
-    total_cell(score.milk, false),
-    total_cell(score.fat, false),
-    total_cell(score.protein, false),
+    total_cell(score.milk.most, false),
+    total_cell(score.fat.most, false),
+    total_cell(score.protein.most, false),
+    "{place.percent}",
     status(lactation, marks.of(lactation)),
   ]
 }
@@ -35,6 +37,7 @@ fn unranked_row(entry: Entry) -> List<Text> {
     "- ",
     "- ",
     "- ",
+    "-",
     "not ranked: {status(lactation, marks.of(lactation))}",
   ]
 }
@@ -42,6 +45,6 @@ fn unranked_row(entry: Entry) -> List<Text> {
 pub fn as_table(ranking: Ranking) -> Text {
   unicode.format_table(
     [headings] + ranking.ranked.map(ranked_row) + ranking.unranked.map(unranked_row),
-    [:right, :left, :left, :right, :right, :right, :right, :right],
+    [:right, :left, :left, :right, :right, :right, :right, :right, :right],
   )
 }
