@@ -11,7 +11,7 @@ import ./herd { Cow }
 import ./lactation { Component }
 import ./ranking
 import ./ranking_report
-import ./records { Problem }
+import ./records { Problem, TestResult }
 import ./report
 
 // Estimates each lactation's milk, fat and protein over its first 305 days.
@@ -46,11 +46,11 @@ fn list_problems(problems: [Problem], options: Options) {
 
 fn local_date() -> Date { zone.local(system.time_zone()).to_local(Clock.now()).date }
 
-fn output_for(cows: [Cow], rank: Component?) -> Text {
+fn output_for(cows: [Cow], results: [TestResult], rank: Component?) -> Text {
   claim if rank is none { result == report.as_table(cows) }
 
   component = rank else return report.as_table(cows)
-  ranking_report.as_table(ranking.of(cows, component))
+  ranking_report.as_table(ranking.of(cows, results, component))
 }
 
 fn run(options: Options) -> u8 {
@@ -70,8 +70,8 @@ fn run(options: Options) -> u8 {
   // Exit codes 0 and 1 mean that the whole report or ranking was printed, and the left-out tests
   // listed.
   claim if succeeds and result <= 1 {
-    any herd.assemble(_, _, _) returned assembled {
-      io.printed() == output_for(assembled.cows, options.rank).bytes
+    any herd.assemble(_, results, _) returned assembled {
+      io.printed() == output_for(assembled.cows, results, options.rank).bytes
         and (result == 0) == assembled.left_out.is_empty()
         and list_problems(assembled.left_out, options) called
     }
@@ -91,7 +91,7 @@ fn run(options: Options) -> u8 {
     )
   }
 
-  output = output_for(assembled.cows, options.rank)
+  output = output_for(assembled.cows, results, options.rank)
   io.with_stdout(add => add(output)) catch e {
     return complain(exit_output_lost, "the output is incomplete: {e}")
   }

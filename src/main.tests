@@ -99,12 +99,10 @@ test "a cow that's tested past day 305 has a full total before she's dried off" 
   })
 }
 
-// Returns a row of the tests file for each of these days of a lactation that began on 2024-01-01.
-fn tested(cow: Str, days: [Int], numbers: Str = "20,4,3") -> Text {
-  calved = Date.parse("2024-01-01") else panic("it's a date")
-  days
-    .map(day => "{cow},{Date.from_day_number(calved.day_number() + day - 1)},{numbers}\n")
-    .join("")
+// Returns a row of the tests file for each of these days of a lactation.
+fn tested(cow: Str, days: [Int], numbers: Str = "20,4,3", calved: Str = "2024-01-01") -> Text {
+  day_1 = Date.parse(calved) else panic("it's a date")
+  days.map(day => "{cow},{Date.from_day_number(day_1.day_number() + day - 1)},{numbers}\n").join("")
 }
 
 test "zeros written for a missed test star the totals" with scenarios {
@@ -455,5 +453,51 @@ test "with no tests, every cow is listed and none is ranked" with scenarios {
     """
   with_files("Una,2020-01-01,2020-10-31\nVera,2024-01-01,", "", () => {
     expect run_command("--rank fat l t") == CommandResult { stdout }
+  })
+}
+
+test "a cow is listed for 120 days after a calving, a dry-off or any test" with scenarios {
+  lactations = """
+    Pearl,2024-02-05,2024-07-03
+    Queen,2024-02-04,2024-07-02
+    Rose,2023-01-01,2023-05-30
+    Sage,2024-07-03,
+    Tess,2024-07-02,
+    """
+  tests = [
+    tested("Pearl", [1, 61, 122], calved: "2024-02-05"),
+    tested("Queen", [1, 61, 122], calved: "2024-02-04"),
+    tested("Rose", [1, 61, 122], calved: "2023-01-01") + "Rose,2024-10-31,30,4,3",
+  ].join("")
+  stdout = """
+    Rank  Cow    Calved      Days  Tests  Milk kg   Fat kg   Protein kg   % of herd  Status
+       1  Pearl  2024-02-05   150      3   3000.0    120.0         90.0         100  complete (dried off early)
+       -  Rose   2023-01-01   150      3        -        -            -           -  not ranked: MILK WHILE DRY
+       -  Sage   2024-07-03     -      0        -        -            -           -  not ranked: UNFINISHED, UNTESTED
+
+    Cows not listed, with no record for over 120 days: 2.
+
+    """
+  stderr = "t:11: left out the test of cow Rose on 2024-10-31: she was dry then\n"
+  with_files(lactations, tests, () => {
+    expect run_command("--rank milk l t") == CommandResult { exit_code: 1, stdout, stderr }
+  })
+}
+
+test "a test that's left out can be the newest, and can keep its cow listed" with scenarios {
+  lactations = "Ada,2024-01-01,2024-01-10\nBea,2024-01-01,2024-01-10"
+  tests = tested("Stranger", [221]) + tested("Ada", [100], "0,0,0") + tested("Bea", [101], "0,0,0")
+  with_files(lactations, tests, () => { expect ranking_column("--rank milk l t", 1) == "Bea" })
+}
+
+test "a ranking may have no rows" with scenarios {
+  stdout = """
+    Rank  Cow  Calved  Days  Tests  Milk kg   Fat kg   Protein kg   % of herd  Status
+
+    Cows not listed, with no record for over 120 days: 1.
+
+    """
+  with_files("Ada,2024-01-01,", tested("Stranger", [122]), () => {
+    expect run_command("--rank milk l t").stdout == stdout
   })
 }

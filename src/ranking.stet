@@ -3,7 +3,10 @@ import ./estimate { Estimate }
 import ./herd { Cow }
 import ./lactation { Component, Lactation }
 import ./marks
+import ./records { TestResult }
 import ./report { kilograms }
+
+pub const max_days_without_record = 120
 
 // A cow with her latest lactation.
 pub data Entry { name: Text, lactation: Lactation }
@@ -24,14 +27,30 @@ fn Score.figure(self, component: Component) -> Int { kilograms(@total(component)
 
 pub data Place { rank: Int, percent: i128, score: Score }
 
-pub data Ranking { ranked: List<Place>, unranked: List<Entry> }
+pub data Ranking { ranked: List<Place>, unranked: List<Entry>, cows_not_listed: Int }
 
-pub fn of(cows: [Cow], component: Component) -> Ranking {
-  entries = cows.map(latest_entry)
+// `results` is the whole tests file, with the tests that were left out of the lactations.
+pub fn of(cows: [Cow], results: [TestResult], component: Component) -> Ranking {
+  entries = listed(cows, results)
   Ranking {
     ranked: places(entries.filter_map(score_of), component),
     unranked: entries.filter(entry => not is_ranked(entry.lactation)),
+    cows_not_listed: cows.size - entries.size,
   }
+}
+
+// Leaves out the cows that seem to have left the herd.
+fn listed(cows: [Cow], results: [TestResult]) -> List<Entry> {
+  newest = results.map(each => each.test.date).max() else return cows.map(latest_entry)
+  since = newest - max_days_without_record
+  tested = Set.of(results.filter(each => each.test.date >= since).map(each => copy each.cow))
+  cows.filter(cow => tested.has(cow.name) or has_calved_or_dried_off(cow, since)).map(latest_entry)
+}
+
+fn has_calved_or_dried_off(cow: Cow, since: Int) -> Bool {
+  cow.lactations.any(each => {
+    each.dates.calved >= since or (each.dates.dried_off is some(last) and last >= since)
+  })
 }
 
 fn latest_entry(cow: Cow) -> Entry {

@@ -1,7 +1,7 @@
 // Lays out a ranking, with one row for each listed cow.
 import unicode
 import ./marks
-import ./ranking { Entry, Place, Ranking }
+import ./ranking { Entry, Place, Ranking, max_days_without_record }
 import ./report { date_text, days_cell, status, total_cell }
 
 const headings: List<Text> = [
@@ -42,9 +42,19 @@ fn unranked_row(entry: Entry) -> List<Text> {
   ]
 }
 
+fn footnotes(ranking: Ranking) -> Text {
+  var lines = ""
+  if ranking.cows_not_listed > 0 {
+    lines += "Cows not listed, with no record for over {max_days_without_record} days: "
+      + "{ranking.cows_not_listed}.\n"
+  }
+
+  if lines.is_empty() { "" } else { "\n{lines}" }
+}
+
 pub fn as_table(ranking: Ranking) -> Text {
   unicode.format_table(
     [headings] + ranking.ranked.map(ranked_row) + ranking.unranked.map(unranked_row),
     [:right, :left, :left, :right, :right, :right, :right, :right, :right],
-  )
+  ) + footnotes(ranking)
 }
