@@ -3,6 +3,7 @@ import ./estimate { Estimate }
 import ./herd { Cow }
 import ./lactation { Component, Lactation }
 import ./marks
+import ./projection { HerdCurve }
 import ./records { TestResult }
 import ./report { kilograms }
 
@@ -12,7 +13,13 @@ pub const max_days_without_record = 120
 pub data Entry { name: Text, lactation: Lactation }
 
 // An entry with the totals that it's ranked on.
-pub data Score { entry: Entry, milk: Estimate, fat: Estimate, protein: Estimate }
+pub data Score {
+  entry: Entry,
+  is_projected: Bool,
+  milk: Estimate,
+  fat: Estimate,
+  protein: Estimate,
+}
 
 pub fn Score.total(self, component: Component) -> Estimate {
   match component {
@@ -27,14 +34,21 @@ fn Score.figure(self, component: Component) -> Int { kilograms(@total(component)
 
 pub data Place { rank: Int, percent: i128, score: Score }
 
-pub data Ranking { ranked: List<Place>, unranked: List<Entry>, cows_not_listed: Int }
+pub data Ranking {
+  ranked: List<Place>,
+  unranked: List<Entry>,
+  curve_size: Int,
+  cows_not_listed: Int,
+}
 
 // `results` is the whole tests file, with the tests that were left out of the lactations.
 pub fn of(cows: [Cow], results: [TestResult], component: Component) -> Ranking {
   entries = listed(cows, results)
+  herd_curve = HerdCurve(cows)
   Ranking {
-    ranked: places(entries.filter_map(score_of), component),
-    unranked: entries.filter(entry => not is_ranked(entry.lactation)),
+    ranked: places(entries.filter_map(entry => score_of(entry, herd_curve)), component),
+    unranked: entries.filter(entry => not is_ranked(entry.lactation, herd_curve)),
+    curve_size: herd_curve.size,
     cows_not_listed: cows.size - entries.size,
   }
 }
@@ -57,16 +71,26 @@ fn latest_entry(cow: Cow) -> Entry {
   Entry { name: cow.name, lactation: cow.lactations.last() else panic("each cow has a calving") }
 }
 
-fn is_ranked(lactation: Lactation) -> Bool { marks.of(lactation).is_empty() }
+fn is_ranked(lactation: Lactation, herd_curve: HerdCurve) -> Bool {
+  marks.of(lactation).is_empty() or herd_curve.can_project(lactation)
+}
 
-fn score_of(entry: Entry) -> Score? {
-  if not is_ranked(entry.lactation) { return none }
+fn score_of(entry: Entry, herd_curve: HerdCurve) -> Score? {
+  if not is_ranked(entry.lactation, herd_curve) { return none }
   Score {
     entry,
-    milk: estimate.so_far(entry.lactation, :milk),
-    fat: estimate.so_far(entry.lactation, :fat),
-    protein: estimate.so_far(entry.lactation, :protein),
+    is_projected: herd_curve.can_project(entry.lactation),
+    milk: total_to_rank(entry.lactation, herd_curve, :milk),
+    fat: total_to_rank(entry.lactation, herd_curve, :fat),
+    protein: total_to_rank(entry.lactation, herd_curve, :protein),
   }
+}
+
+fn total_to_rank(lactation: Lactation, herd_curve: HerdCurve, component: Component) -> Estimate {
+  require is_ranked(lactation, herd_curve)
+
+  if herd_curve.can_project(lactation) { return herd_curve.project(lactation, component) }
+  estimate.so_far(lactation, component)
 }
 
 // Cows with equal figures share a rank, and stay in the order that they came in.

@@ -1,13 +1,21 @@
 // Lays out a ranking, with one row for each listed cow.
 import unicode
+import ./curve { cutoff_day }
 import ./marks
+import ./projection { min_curve_size }
 import ./ranking { Entry, Place, Ranking, max_days_without_record }
-import ./report { date_text, days_cell, status, total_cell }
+import ./report { date_text, days_cell, kilograms, status }
 
 const headings: List<Text> = [
   "Rank", "Cow", "Calved", "Days", "Tests", "Milk kg ", "Fat kg ", "Protein kg ", "% of herd",
   "Status",
 ]
+
+// The tilde keeps a forecast from passing for a complete total.
+fn total_cell(nanograms: Int, is_projected: Bool) -> Text {
+  tilde = if is_projected { "~" } else { " " }
+  "{kilograms(nanograms)}{tilde}"
+}
 
 fn ranked_row(place: Place) -> List<Text> {
   score = place.score
@@ -18,11 +26,11 @@ fn ranked_row(place: Place) -> List<Text> {
     date_text(lactation.dates.calved),
     days_cell(lactation),
     "{lactation.tests_counted()}",
-    total_cell(score.milk.most, false),
-    total_cell(score.fat.most, false),
-    total_cell(score.protein.most, false),
+    total_cell(score.milk.most, score.is_projected),
+    total_cell(score.fat.most, score.is_projected),
+    total_cell(score.protein.most, score.is_projected),
     "{place.percent}",
-    status(lactation, marks.of(lactation)),
+    if score.is_projected { "PROJECTED" } else { status(lactation, marks.of(lactation)) },
   ]
 }
 
@@ -44,6 +52,16 @@ fn unranked_row(entry: Entry) -> List<Text> {
 
 fn footnotes(ranking: Ranking) -> Text {
   var lines = ""
+  if ranking.ranked.any(place => place.score.is_projected) {
+    lines += "~ A forecast to day {cutoff_day}, from her last test and the herd's curve.\n"
+  }
+
+  // Only the curve's size can keep a lactation that qualifies from being ranked.
+  if ranking.unranked.any(entry => projection.qualifies(entry.lactation)) {
+    lines += "Too few complete {cutoff_day}-day lactations to project from: "
+      + "{ranking.curve_size} of {min_curve_size}.\n"
+  }
+
   if ranking.cows_not_listed > 0 {
     lines += "Cows not listed, with no record for over {max_days_without_record} days: "
       + "{ranking.cows_not_listed}.\n"

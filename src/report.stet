@@ -62,7 +62,7 @@ pub fn days_cell(lactation: Lactation) -> Text {
 }
 
 // The star keeps a marked total from passing for a full one when the eye runs down its column.
-pub fn total_cell(total: Int?, is_marked: Bool) -> Text {
+fn total_cell(total: Int?, is_marked: Bool) -> Text {
   claim result.ends_with("*") == (is_marked and total is not none)
   claim result[..result.size - 1]
     == if total is some(nanograms) { "{kilograms(nanograms)}" } else { "-" }
