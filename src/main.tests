@@ -3,6 +3,7 @@ import random
 import time { Date }
 import server/scenarios { CommandResult, run_command, start_command, write_file }
 import ./model { Case, Story }
+import ./ranking_model
 
 fn with_files(lactations: Str, tests: Str, scene: fn()) {
   lactations_file = "cow,calved,dried_off\n{lactations}"
@@ -674,5 +675,15 @@ test "a projection that's exactly halfway between two figures goes up" with scen
 
   with_files(lactations, tests, () => {
     expect run_command("--rank milk l t").stdout.contains(" 9285.5~ ")
+  })
+}
+
+test "the ranking matches the model" (seed: u64, column: Component) with scenarios {
+  case = ranking_model.random_herd(seed)
+  with_files(case.lactations.join("\n"), case.tests.join("\n"), () => {
+    lines = run_command("--rank {column.name} l t").stdout
+      .lines()[1..]
+      .map(line => line.words().list().join(" "))
+    expect lines == ranking_model.lines(case, Int(column))
   })
 }

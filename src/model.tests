@@ -44,16 +44,27 @@ pub fn from_day_300(story: Story) -> Story {
   Story { ..story, visits: List.filled(5, sound) + story.visits.first_items(4) }
 }
 
+// What the ranking's model needs to know of one row of the report.
+pub data Summary {
+  name: Text,
+  words: List<Text>,
+  status: Text,
+  counted: Int,
+  test_days: List<Int>,
+  weights: List<List<Int>>,  // each test's milk, then each test's fat, and then its protein
+}
+
 // The rows of the two files, and the words of each row of the report that they should give.
 pub data Case {
   lactations: List<Text> = [],
   tests: List<Text> = [],
   report: List<Text> = [],
   tests_left_out: Int = 0,
+  summaries: List<Summary> = [],
 }
 
-pub fn Case.add_cow(edit self, name: Str, stories: [Story]) {
-  var eve = 0  // the date before she calves
+pub fn Case.add_cow(edit self, name: Str, stories: [Story], first_eve: Int = 0) {
+  var eve = first_eve  // the date before she calves
   for index, story in stories.map(as_typed) {
     days = test_days(story)
     last_milked = max((days.last() else 0) + story.days_after_last_visit, 1)
@@ -78,15 +89,17 @@ pub fn Case.add_cow(edit self, name: Str, stories: [Story]) {
     var words: List<Text> = [name, date(eve + 1), if dried_off == "" { "-" } else { dried_off }]
     words.push(if days.is_empty() { "-" } else { "{counted}" })
     words.push("{days.count(day => day <= 305)}")
-    for weights in [
+    all_weights: List<List<Int>> = [
       story.visits.map(visit => visit.milk * 100_000),
       story.visits.map(visit => visit.milk * visit.fat),
       story.visits.map(visit => visit.milk * visit.protein),
-    ] {
+    ]
+    for weights in all_weights {
       words.push(if days.is_empty() { "-" } else { total(days, weights, counted) + star })
     }
 
     @report.push("{words.join(" ")} {status}")
+    @summaries.push(Summary { name, words, status, counted, test_days: days, weights: all_weights })
     eve += last_milked + story.dry_days
   }
 }
