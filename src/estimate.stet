@@ -8,6 +8,8 @@ pub data Estimate { least: Int, most: Int }
 // Returns the report's total. Each of its days was rounded up by less than a nanogram.
 pub fn so_far(lactation: Lactation, component: Component) -> Estimate {
   require not lactation.tests.is_empty()
+  claim result.most == lactation.total(component)
+  claim lactation.days_counted() is some(days) and result.least == result.most - days
 
   total = lactation.total(component) else never
   days = lactation.days_counted() else never
@@ -19,6 +21,9 @@ pub fn so_far(lactation: Lactation, component: Component) -> Estimate {
 // up as it would by hand.
 pub fn Estimate.percent_of_mean(self, least_sum: i128, count: Size) -> i128 {
   require least_sum > 0
+  claim if @most >= 0 {
+    (2 * result - 1) * least_sum <= 200 * @most * count < (2 * result + 1) * least_sum
+  }
 
   (i128(@most) * count * 100).div_round(least_sum, :half_up) else never
 }

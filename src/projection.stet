@@ -1,5 +1,5 @@
 // Forecasts an unfinished lactation to day 305, from her last test and the herd's curve.
-import ./curve { cutoff_day }
+import ./curve { CountedDay, Nanograms, cutoff_day }
 import ./estimate { Estimate }
 import ./herd { Cow }
 import ./lactation { Component, Lactation }
@@ -10,6 +10,10 @@ pub const min_curve_size = 5
 
 // Whether she's projected, provided that the herd's curve has enough lactations.
 pub fn qualifies(lactation: Lactation) -> Bool {
+  claim result
+    == (marks.of(lactation) == [:unfinished]
+      and any test in lactation.tests { test.date >= lactation.dates.calved + 59 })
+
   marks.of(lactation) == [:unfinished]
     and lactation.days_counted() is some(last_test_day)
     and last_test_day >= first_day_to_project_from
@@ -29,9 +33,42 @@ pub type HerdCurve {
   fat: DailyYields,
   protein: DailyYields,
 }
+  claim is_believable(@milk, @size)
+    and is_believable(@fat, @size)
+    and is_believable(@protein, @size)
+
+// An unmarked lactation gives at least 1% of a kilogram of everything, every day.
+spec fn is_believable(yields: [i128], size: Int) -> Bool {
+  every weight in yields { weight >= size * 10_000_000_000 }
+}
+
+spec fn unmarked_305_day_lactations(cows: [Cow]) -> [Lactation] {
+  cows.flat_map(
+    cow => cow.lactations.filter(each => marks.of(each).is_empty() and each.days_counted() == 305)
+  )
+}
+
+// Only claims call this. It can't be a spec function, since it calls code that might not return.
+fn yield_of(lactation: Lactation, component: Component, day: CountedDay) -> Int? {
+  if lactation.tests.is_empty() { none } else { lactation.curve(component).yield_on(day) }
+}
+
+// Whether each day has the sum of these lactations' yields on that day.
+spec fn are_sums(yields: [i128], lactations: [Lactation], component: Component) -> Bool {
+  yields.size == 305 and every day in 1..306 {
+    yields[day - 1] == lactations.sum(each => yield_of(each, component, day) else 0)
+  }
+}
 
 pub fn HerdCurve.new(cows: [Cow]) -> HerdCurve {
+  claim result.size == unmarked_305_day_lactations(cows).size
+  claim every component: Component {
+    are_sums(result.yields(component), unmarked_305_day_lactations(cows), component)
+  }
+
   sources = cows.flat_map(cow => cow.lactations.filter(shapes_curve))
+  prove identical(sources, unmarked_305_day_lactations(cows))
+  prove every each in sources { marks.of(each).is_empty() and each.days_counted() == 305 }
   HerdCurve {
     size: sources.size,
     milk: daily_yields(sources, :milk),
@@ -41,8 +78,34 @@ pub fn HerdCurve.new(cows: [Cow]) -> HerdCurve {
 }
 
 fn daily_yields(lactations: [Lactation], component: Component) -> DailyYields {
-  lines = lactations.map(each => each.curve(component))
-  List.filled_by(cutoff_day, i => lines.sum(line => i128(line.yield_on(i + 1))))
+  proved require every each in lactations {
+    marks.of(each).is_empty() and each.days_counted() == 305
+  }
+
+  claim are_sums(result, lactations, component)
+  claim is_believable(result, lactations.size)
+
+  var yields = List.filled(cutoff_day, i128(0))
+  for done, lactation in lactations {
+    invariant are_sums(yields, lactations[..done], component)
+    invariant is_believable(yields, done)
+
+    yields = with_added(yields, lactation, component)
+  }
+
+  yields
+}
+
+fn with_added(yields: DailyYields, lactation: Lactation, component: Component) -> DailyYields {
+  proved require marks.of(lactation).is_empty() and lactation.days_counted() == 305
+  claim every day in 1..306 {
+    result[day - 1] == yields[day - 1] + (yield_of(lactation, component, day) else 0)
+  }
+
+  claim every i in 0..305 { result[i] >= yields[i] + 10_000_000_000 }
+
+  line = lactation.curve(component)
+  List.filled_by(cutoff_day, i => yields[i] + line.yield_on(i + 1))
 }
 
 fn HerdCurve.yields(self, component: Component) -> [i128] {
@@ -54,6 +117,8 @@ fn HerdCurve.yields(self, component: Component) -> [i128] {
 }
 
 pub fn HerdCurve.can_project(self, lactation: Lactation) -> Bool {
+  claim result == (@size >= 5 and qualifies(lactation))
+
   @size >= min_curve_size and qualifies(lactation)
 }
 
@@ -61,21 +126,50 @@ pub fn HerdCurve.can_project(self, lactation: Lactation) -> Bool {
 pub fn HerdCurve.project(self, lactation: Lactation, component: Component) -> Estimate {
   require @can_project(lactation)
 
+  claim lactation.total(component) is some(given)
+    and lactation.tests.last() is some(test)
+    and is_forecast(
+      result.most - given,
+      test.weight(component),
+      @yields(component),
+      test.date - lactation.dates.calved + 1,
+      @size,
+    )
+
+  // It's never less than she has already given.
+  claim lactation.total(component) is some(given) and result.most >= given
+
   test_day = lactation.days_counted() else never
   weight = lactation.tests[lactation.tests.size - 1].weight(component)
-  yields = @yields(component)
+  so_far = estimate.so_far(lactation, component)
+  rest = forecast(weight, @yields(component), test_day, @size)
+  Estimate { least: so_far.least + rest.least, most: so_far.most + rest.most }
+}
+
+// Whether `nanograms` is the test's weight, times the herd's yield after its day, divided by the
+// herd's yield on it. It errs upward, by taking a nanogram for each lactation off the divisor.
+spec fn is_forecast(nanograms: Int, weight: Int, yields: [i128], day: Int, size: Int) -> Bool {
+  if not (1 <= day <= yields.size) { return false }
+  divisor = yields[day - 1] - size
+  (nanograms - 1) * divisor < weight * yields[day..].sum() <= nanograms * divisor
+}
+
+fn forecast(weight: Nanograms, yields: DailyYields, test_day: CountedDay, size: Size) -> Estimate {
+  proved require size > 0 and is_believable(yields, size)
+  claim is_forecast(result.most, weight, yields, test_day, size)
+  claim result.most >= 0
+
   on_test_day = yields[test_day - 1]
   afterward = yields[test_day..].sum()
 
   // Each lactation's yield on each day was rounded up by less than a nanogram.
-  least = i128(weight).mul_div(afterward - @size * (cutoff_day - test_day), on_test_day, :floor)
-  most = i128(weight).mul_div(afterward, on_test_day - @size, :ceiling)
-  so_far = estimate.so_far(lactation, component)
-  Estimate { least: so_far.least + fitted(least), most: so_far.most + fitted(most) }
+  Estimate {
+    least: scaled(weight, afterward - size * (cutoff_day - test_day), on_test_day, :floor),
+    most: scaled(weight, afterward, on_test_day - size, :ceiling),
+  }
 }
 
-// With no unlikely test, a day's forecast is at most 15 kg of fat times 1,500, and 245 of those
-// fit.
-fn fitted(nanograms: i128?) -> Int {
-  Int(nanograms else panic("the herd gives something on every day"))
+// With no unlikely test, a day gets at most 1,500 times 15 kg of fat, and 245 such days fit an Int.
+fn scaled(weight: Nanograms, numerator: i128, denominator: i128, rounding: Round) -> Int {
+  Int(i128(weight).mul_div(numerator, denominator, rounding) else panic("a forecast fits"))
 }
