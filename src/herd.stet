@@ -8,7 +8,7 @@ must only panic explicitly
 part herd_spec
 
 pub type Cow { pub readonly name: Text, pub readonly lactations: List<Lactation> }
-  claim are_consecutive(@lactations)
+  claim not @lactations.is_empty() and are_consecutive(@lactations)
 
   // A lactation never has a test from after any later calving, even with no dry-off date.
   claim every j, later in @lactations {
@@ -89,6 +89,7 @@ fn assemble_cow(
   results: [TestResult],
   edit problems: List<Problem>,
 ) -> Cow {
+  proved require not calvings.is_empty()
   claim result.name == name and result.has_calvings(calvings)
   claim if results_agree(results) { result.has_results(results) }
   claim (old problems).is_prefix_of(problems)

@@ -13,15 +13,28 @@ pub const max_days_without_record = 120
 pub data Entry { name: Text, lactation: Lactation }
 
 // An entry with the totals that it's ranked on.
-pub data Score {
-  entry: Entry,
-  is_projected: Bool,
-  milk: Estimate,
-  fat: Estimate,
-  protein: Estimate,
+pub type Score {
+  pub readonly entry: Entry,
+  pub readonly is_projected: Bool,
+  pub readonly milk: Estimate,
+  pub readonly fat: Estimate,
+  pub readonly protein: Estimate,
+}
+  // A cow is ranked only on a complete total, or on a projection that's known to be one.
+  claim marks.of(@entry.lactation) == if @is_projected { [:unfinished] } else { [] }
+  claim is_fair(@milk, @entry.lactation.total(:milk), @is_projected)
+    and is_fair(@fat, @entry.lactation.total(:fat), @is_projected)
+    and is_fair(@protein, @entry.lactation.total(:protein), @is_projected)
+
+// Only a projection differs from what she has given, and it's never less.
+spec fn is_fair(total: Estimate, given: Int?, is_projected: Bool) -> Bool {
+  given is some(nanograms)
+    and if is_projected { total.most >= nanograms } else { total.most == nanograms }
 }
 
 pub fn Score.total(self, component: Component) -> Estimate {
+  claim is_fair(result, @entry.lactation.total(component), @is_projected)
+
   match component {
     :milk => @milk
     :fat => @fat
@@ -53,11 +66,36 @@ pub fn of(cows: [Cow], results: [TestResult], component: Component) -> Ranking {
   }
 }
 
+// Whether no test in the file is over 120 days after this date.
+spec fn is_recent(date: Int, results: [TestResult]) -> Bool {
+  every each in results { each.test.date - date <= 120 }
+}
+
+spec fn has_recent_record(cow: Cow, results: [TestResult]) -> Bool {
+  (any each in results { each.cow == cow.name and is_recent(each.test.date, results) })
+    or any each in cow.lactations {
+      is_recent(each.dates.calved, results)
+        or (each.dates.dried_off is some(last) and is_recent(last, results))
+    }
+}
+
 // Leaves out the cows that seem to have left the herd.
 fn listed(cows: [Cow], results: [TestResult]) -> List<Entry> {
+  claim result
+    == cows.filter(cow => results.is_empty() or has_recent_record(cow, results)).map(latest_entry)
+
   newest = results.map(each => each.test.date).max() else return cows.map(latest_entry)
   since = newest - max_days_without_record
+  prove every date: Int { is_recent(date, results) == (date >= since) }
   tested = Set.of(results.filter(each => each.test.date >= since).map(each => copy each.cow))
+  prove every cow in cows {
+    tested.has(cow.name) == any each in results { each.cow == cow.name and each.test.date >= since }
+  }
+
+  prove every cow in cows {
+    has_recent_record(cow, results) == (tested.has(cow.name) or has_calved_or_dried_off(cow, since))
+  }
+
   cows.filter(cow => tested.has(cow.name) or has_calved_or_dried_off(cow, since)).map(latest_entry)
 }
 
@@ -68,7 +106,10 @@ fn has_calved_or_dried_off(cow: Cow, since: Int) -> Bool {
 }
 
 fn latest_entry(cow: Cow) -> Entry {
-  Entry { name: cow.name, lactation: cow.lactations.last() else panic("each cow has a calving") }
+  claim result.name == cow.name and cow.lactations.has(result.lactation)
+  claim every each in cow.lactations { each.dates.calved <= result.lactation.dates.calved }
+
+  Entry { name: cow.name, lactation: cow.lactations.last() else never }
 }
 
 fn is_ranked(lactation: Lactation, herd_curve: HerdCurve) -> Bool {
@@ -76,6 +117,16 @@ fn is_ranked(lactation: Lactation, herd_curve: HerdCurve) -> Bool {
 }
 
 fn score_of(entry: Entry, herd_curve: HerdCurve) -> Score? {
+  claim (result is not none)
+    == (marks.of(entry.lactation).is_empty() or herd_curve.can_project(entry.lactation))
+
+  claim if result is some(score) { score.entry == entry }
+  claim if result is some(score) and score.is_projected {
+    every component: Component {
+      score.total(component) == herd_curve.project(entry.lactation, component)
+    }
+  }
+
   if not is_ranked(entry.lactation, herd_curve) { return none }
   Score {
     entry,
