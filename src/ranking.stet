@@ -42,8 +42,16 @@ pub fn Score.total(self, component: Component) -> Estimate {
   }
 }
 
+spec fn tenths(score: Score, component: Component) -> Int {
+  (score.total(component).most + 50_000_000_000).floor_div(100_000_000_000)
+}
+
 // The total as it's printed, in tenths of a kilogram. Cows that look level have to rank level.
-fn Score.figure(self, component: Component) -> Int { kilograms(@total(component).most).units }
+fn Score.figure(self, component: Component) -> Int {
+  claim result == tenths(self, component)
+
+  kilograms(@total(component).most).units
+}
 
 pub data Place { rank: Int, percent: i128, score: Score }
 
@@ -54,8 +62,23 @@ pub data Ranking {
   cows_not_listed: Int,
 }
 
+// Whether each entry is ranked if it can be, and is otherwise among the unranked, in order.
+spec fn is_ranking_of(
+  ranking: Ranking,
+  entries: [Entry],
+  herd_curve: HerdCurve,
+  component: Component,
+) -> Bool {
+  are_places_of(ranking.ranked, entries.filter_map(each => score_of(each, herd_curve)), component)
+    and ranking.unranked == entries.filter(each => {
+      not marks.of(each.lactation).is_empty() and not herd_curve.can_project(each.lactation)
+    })
+}
+
 // `results` is the whole tests file, with the tests that were left out of the lactations.
 pub fn of(cows: [Cow], results: [TestResult], component: Component) -> Ranking {
+  claim is_ranking_of(result, listed(cows, results), HerdCurve(cows), component)
+
   entries = listed(cows, results)
   herd_curve = HerdCurve(cows)
   Ranking {
@@ -144,13 +167,60 @@ fn total_to_rank(lactation: Lactation, herd_curve: HerdCurve, component: Compone
   estimate.so_far(lactation, component)
 }
 
-// Cows with equal figures share a rank, and stay in the order that they came in.
+spec fn is_descending(scores: [Score], component: Component) -> Bool {
+  every j, later in scores {
+    every i in 0..j { tenths(scores[i], component) >= tenths(later, component) }
+  }
+}
+
+// Whether the places have just these scores, highest first. Equal figures share a rank, and stay in
+// the order that they came in.
+spec fn are_places_of(places: [Place], scores: [Score], component: Component) -> Bool {
+  in_order = places.map(place => place.score)
+  keeps_ties(in_order, scores, (a, b) => tenths(a, component) > tenths(b, component))
+    and is_descending(in_order, component)
+    and every place in places {
+      place.rank
+        == 1 + scores.count(other => tenths(other, component) > tenths(place.score, component))
+    }
+}
+
 fn places(scores: [Score], component: Component) -> List<Place> {
+  claim are_places_of(result, scores, component)
+
   least_sum = scores.sum(score => i128(score.total(component).least))
-  in_order = scores.sorted_by(score => -score.figure(component))
-  in_order.map(score => {
-    ahead = in_order.partition_point(other => other.figure(component) > score.figure(component))
+  in_order = highest_first(scores, component)
+  var found = List<Place>()
+  for i, score in in_order {
+    invariant identical(found.map(place => place.score), in_order[..i])
+    invariant every place in found {
+      place.rank
+        == 1 + scores.count(other => tenths(other, component) > tenths(place.score, component))
+    }
+
+    ahead = count_above(in_order, score.figure(component), component)
+    prove ahead == scores.count(other => tenths(other, component) > tenths(score, component))
     percent = score.total(component).percent_of_mean(least_sum, scores.size)
-    Place { rank: ahead + 1, percent, score }
-  })
+    found.push(Place { rank: ahead + 1, percent, score })
+  }
+
+  found
+}
+
+fn highest_first(scores: [Score], component: Component) -> List<Score> {
+  claim keeps_ties(result, scores, (a, b) => tenths(a, component) > tenths(b, component))
+  claim is_descending(result, component)
+
+  scores.sorted_by(score => -score.figure(component))
+}
+
+fn count_above(in_order: [Score], figure: Int, component: Component) -> Int {
+  proved require is_descending(in_order, component)
+  claim result == in_order.count(score => tenths(score, component) > figure)
+
+  ahead = in_order.partition_point(score => score.figure(component) > figure)
+  prove every score in in_order[..ahead] { tenths(score, component) > figure }
+  prove every score in in_order[ahead..] { tenths(score, component) <= figure }
+  proof count_join(in_order[..ahead], in_order[ahead..], score => tenths(score, component) > figure)
+  ahead
 }
