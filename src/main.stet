@@ -48,6 +48,9 @@ fn local_date() -> Date { zone.local(system.time_zone()).to_local(Clock.now()).d
 
 fn output_for(cows: [Cow], results: [TestResult], rank: Component?) -> Text {
   claim if rank is none { result == report.as_table(cows) }
+  claim if rank is some(chosen) {
+    result == ranking_report.as_table(ranking.of(cows, results, chosen))
+  }
 
   component = rank else return report.as_table(cows)
   ranking_report.as_table(ranking.of(cows, results, component))

@@ -13,11 +13,24 @@ const headings: List<Text> = [
 
 // The tilde keeps a forecast from passing for a complete total.
 fn total_cell(nanograms: Int, is_projected: Bool) -> Text {
+  claim result.ends_with("~") == is_projected
+  claim result[..result.size - 1] == "{kilograms(nanograms)}"
+
   tilde = if is_projected { "~" } else { " " }
   "{kilograms(nanograms)}{tilde}"
 }
 
 fn ranked_row(place: Place) -> List<Text> {
+  spec entry = place.score.entry
+  spec is_marked = not marks.of(entry.lactation).is_empty()
+  claim result.size == 10 and result[0] == "{place.rank}" and result[1] == entry.name
+  claim result[5] == total_cell(place.score.total(:milk).most, is_marked)
+  claim result[6] == total_cell(place.score.total(:fat).most, is_marked)
+  claim result[7] == total_cell(place.score.total(:protein).most, is_marked)
+
+  // Only a lactation with no mark is called complete.
+  claim if is_marked { result[9] == "PROJECTED" } else { result[9].starts_with("complete") }
+
   score = place.score
   lactation = score.entry.lactation
   [
@@ -35,6 +48,10 @@ fn ranked_row(place: Place) -> List<Text> {
 }
 
 fn unranked_row(entry: Entry) -> List<Text> {
+  claim result.size == 10 and result[0] == "-" and result[1] == entry.name
+  claim result[5] == "- " and result[6] == "- " and result[7] == "- " and result[8] == "-"
+  claim result[9].starts_with("not ranked: ")
+
   lactation = entry.lactation
   [
     "-",
@@ -70,9 +87,22 @@ fn footnotes(ranking: Ranking) -> Text {
   if lines.is_empty() { "" } else { "\n{lines}" }
 }
 
+fn lined_up(rows: [List<Text>]) -> Text {
+  unicode.format_table(rows, [:right, :left, :left, :right, :right, :right, :right, :right, :right])
+}
+
+fn table_rows(ranking: Ranking) -> List<List<Text>> {
+  claim result.size == 1 + ranking.ranked.size + ranking.unranked.size
+  claim every i, place in ranking.ranked { result[1 + i] == ranked_row(place) }
+  claim every i, entry in ranking.unranked {
+    result[1 + ranking.ranked.size + i] == unranked_row(entry)
+  }
+
+  [headings] + ranking.ranked.map(ranked_row) + ranking.unranked.map(unranked_row)
+}
+
 pub fn as_table(ranking: Ranking) -> Text {
-  unicode.format_table(
-    [headings] + ranking.ranked.map(ranked_row) + ranking.unranked.map(unranked_row),
-    [:right, :left, :left, :right, :right, :right, :right, :right, :right],
-  ) + footnotes(ranking)
+  claim result.starts_with(lined_up(table_rows(ranking)))
+
+  lined_up(table_rows(ranking)) + footnotes(ranking)
 }
