@@ -22,3 +22,23 @@ code=0
 "$PROGRAM" none.csv tests.csv > out 2> err || code=$?
 [ "$code" = 1 ]
 awk -F: '$2 != NR + 1 { wrong = 1 } END { exit wrong || NR != 1000000 }' err
+
+# Each cow calves again, and gives a steady 20 to 39 kg. The herd's curve is flat, so her projection
+# is 305 times that. There are 1,250 cows on each figure, and the mean is 29.5 kg a day.
+awk 'BEGIN {
+  for (cow = 1; cow <= 25000; cow++) {
+    print cow ",2024-01-01," >> "lactations.csv"
+    for (month = 1; month <= 3; month++)
+      printf "%d,2024-%02d-20,%d,4,3\n", cow, month, 20 + cow % 20 >> "tests.csv"
+  }
+}'
+
+"$PROGRAM" --rank milk lactations.csv tests.csv > out
+[ "$(wc -l < out)" -eq 25003 ]
+awk 'NR > 1 && NR <= 25001 {
+  above = int((NR - 2) / 1250)
+  kg = 39 - above
+  cow = (NR - 2) % 1250 * 20 + (kg == 20 ? 20 : kg - 20)
+  if ($1 != above * 1250 + 1 || $2 != cow || $6 != kg * 305 ".0~") wrong = 1
+  if ($9 != int(kg * 100 / 29.5 + 0.5) || $10 != "PROJECTED") wrong = 1
+} END { exit wrong }' out

@@ -7,6 +7,9 @@ example=$(dirname "$0")/../example
 "$PROGRAM" "$example/lactations.csv" "$example/tests.csv" > out
 diff "$example/report.txt" out
 
+"$PROGRAM" --rank milk "$example/milking/lactations.csv" "$example/milking/tests.csv" > out
+diff "$example/milking/ranking.txt" out
+
 code=0
 "$PROGRAM" "$example/lactations.csv" missing.csv 2> err || code=$?
 [ "$code" = 2 ]
