@@ -42,16 +42,6 @@ None.
 - A quoted cell may have several lines, unless they look like rows of the file, each with a date and
   enough cells. That's refused, since it's what two stray quotes, such as ditto marks, make of the
   rows between them.
-- `--rank milk`, `fat` or `protein` prints a ranking in place of the report, with the report's
-  messages and exit codes. Any other word is a bad argument.
-- A ranking has a row for each cow's latest lactation, unless all her calvings, dry-offs and tests
-  are over 120 days before the newest test. Tests that were left out count, both as hers and as the
-  newest. With no tests, every cow is listed.
-- The herd's curve is each day's sum over all lactations with no mark and all 305 days, even earlier
-  ones and those of cows that the ranking doesn't list.
-- A lactation is projected if UNFINISHED is its only mark, its last test is on day 60 or later, and
-  the curve has at least 5 lactations. Each later day through day 305 gets that test's weight, times
-  the herd's yield on the day, divided by the herd's on the test's day. The total is rounded once.
-- Complete and projected totals are ranked together, highest first. Equal printed figures share a
-  rank and keep the report's order. The other listed cows follow, unranked, in the report's order.
-- % of herd compares her unrounded total with the ranked cows' unrounded mean, and a half goes up.
+- `--rank` takes only `milk`, `fat` or `protein`. Any other word is a bad argument.
+- The newest date in the tests file may be that of a test that was left out, even one of a cow that
+  isn't in the lactations file.

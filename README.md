@@ -1,6 +1,7 @@
 # lactation
 
-Estimates each cow's 305-day milk, fat and protein totals from her test days.
+Estimates each cow's 305-day milk, fat and protein totals from her test days, and ranks
+the herd by them.
 
 Build it with `stet build`, which writes tmp/main, and give it your two files:
 
@@ -60,11 +61,55 @@ The last two marks have limits:
   taken for a dry period once the lactation has a dry-off date or a later calving. Two lactations
   are then joined, and the total may read "complete".
 
+## Ranking the herd
+`--rank milk`, `--rank fat` or `--rank protein` prints a ranking in place of the report.
+
+    $ tmp/main --rank milk example/milking/lactations.csv example/milking/tests.csv
+    Rank  Cow     Calved      Days  Tests  Milk kg   Fat kg   Protein kg   % of herd  Status
+       1  Bella   2024-06-01   140      3   9394.8~   362.0~       291.1~        128  PROJECTED
+       2  Daisy   2023-11-20   305      6   9322.0    343.7        279.7         127  complete
+       3  Fern    2024-03-13   220      4   6602.8~   354.6~       247.7~         90  PROJECTED
+       4  Elsa    2023-12-19   305      7   6474.3    356.6        246.5          88  complete (not dried off yet)
+       5  Gwen    2024-01-10   240      4   4994.5    199.8        149.8          68  complete (dried off early)
+       -  Clover  2024-09-20    29      1        -        -            -           -  not ranked: UNFINISHED, BARELY TESTED
+
+    ~ A forecast to day 305, from her last test and the herd's curve.
+
+- **Who is listed.** Each cow gets one row, for her latest lactation, unless all her calvings,
+  dry-offs and tests are over 120 days before the newest date in the tests file. Tests that were
+  left out count too. With no tests, every cow is listed.
+- **The herd's curve** is the sum, day by day, of every lactation that has no mark and all 305 days,
+  including earlier ones and those of cows that aren't listed. Milk, fat and protein each have one.
+- **Projection.** A lactation is projected if UNFINISHED is its only mark, its last test is on day
+  60 or later, and the curve has at least 5 lactations. Each day after that test, through day 305,
+  gets the test's weight, times the herd's yield on that day, divided by the herd's yield on the
+  test's day. Those days are added to her total so far, which is then rounded to 0.1 kg and given a
+  `~`. `Days` and `Tests` are still the report's.
+- **Order.** Lactations with no mark and projected ones are ranked together, highest first. Equal
+  printed figures share a rank (1, 2, 2, 4) and keep the report's order. The other listed cows
+  follow, unranked, in the report's order.
+- **% of herd** is her total as a percentage of the ranked cows' mean, both unrounded. A half goes
+  up.
+
+Lines under the table say when the curve was too small to project from, and how many cows weren't
+listed.
+
+A ranking has limits:
+- It makes no allowance for age, so first-calvers rank low.
+- A projection supposes that she milks through day 305. A cow that has left is projected too, until
+  you enter her dry-off date or she has had no record for over 120 days.
+- The limits of UNLIKELY TEST and MAY HAVE CALVED stand. A wrong total that they miss is ranked, and
+  can shape the herd's curve.
+- Days are worked out to the nanogram, and a half is given the benefit of that doubt. So a figure
+  that's a minute fraction under a half can go up too.
+
 ## Exit codes
+A ranking has the same messages and exit codes as the report.
+
 | Code | Meaning |
 |-|-|
 | 0 | The report was printed. It may have marks. |
-| 1 | It was printed, but tests were left out: on a dry day, before the cow's first calving, or of an unlisted cow. Each is named on standard error. |
+| 1 | It was printed, but tests were left out: on a dry day, before the cow's first calving, or of a cow that isn't in the lactations file. Each is named on standard error. |
 | 2 | There's no report, because of a bad argument, an unreadable file or bad rows, which are named by line. |
 | 3 | The report couldn't be written. |
 
@@ -90,9 +135,10 @@ Proved, for any lactation:
 - Working out its totals and marks can't overflow or index out of range.
 
 Proved, for any records that were read:
-- They're found to contradict each other exactly when a listed cow has two calvings or two tests on
-  one date, or a dry-off that isn't before a later calving. Then no report is printed.
-- Otherwise each listed cow appears once, with one lactation for each of her calvings, in date
+- They're found to contradict each other exactly when a cow in the lactations file has two calvings
+  or two tests on one date, or a dry-off that isn't before a later calving. Then no report or
+  ranking is printed.
+- Otherwise each cow in that file appears once, with one lactation for each of her calvings, in date
   order. No lactation has another cow's test, or one from the date of a later calving or after it.
 - Each test is then used in exactly one lactation of its own cow, or else its line is on the list of
   those left out. Only unused tests are on that list.
@@ -103,8 +149,20 @@ Proved, of the report:
   in that order, each rounded to the nearest 0.1 kg.
 - A total is starred exactly when its lactation has a mark. The status then lists just those marks,
   and otherwise begins with "complete".
-- A run on your files ends with 0 or 1 only after printing that whole report, and with 0 only if no
-  test was left out.
+- A run on your files ends with 0 or 1 only after printing that whole report, or with `--rank` the
+  whole ranking, and with 0 only if no test was left out.
+
+Proved, of a ranking:
+- It has one row for each cow that the 120-day rule lists, for her latest lactation, and no others.
+- The herd's curve is the daily sum of exactly the lactations with no mark and all 305 days.
+- A listed cow is ranked exactly when that lactation has no mark or can be projected by the rule
+  above. With no mark, she's ranked on the report's totals. An unranked row shows no totals.
+- A projection follows the formula above, erring upward by the nanogram rounding of the herd's
+  yields. It's never less than she has already given.
+- A ranked total has `~`, and its row says PROJECTED, exactly when it's a projection. Otherwise the
+  status begins with "complete". Milk, fat and protein are in that order.
+- The ranked rows come first, highest printed figure first. A rank is one more than the number of
+  higher figures, and equal figures keep the report's order, as do the unranked rows.
 
 The proofs stop at these jobs, which are only tested:
 - Reading: that each row of a file is read correctly or refused, that a good one is accepted, and
@@ -112,9 +170,12 @@ The proofs stop at these jobs, which are only tested:
 - Wording and layout: the headings, the marks' names, the legend, how dates are written, the `Dried
   off`, `Days` and `Tests` cells, the words after "complete", lining up the columns, and the order
   of the cows.
+- In a ranking: `% of herd`, the `Calved` cell, the words after "not ranked: ", and the lines under
+  the table.
 - The messages: their words and order, the lines that they give for bad or contradictory rows, and
   writing them to standard error. Exit codes 2 and 3 are only tested as well.
 
-The proofs cover runs that finish. Overflow in rounding a total is checked as the program runs. The
-tests compare whole reports with a separate model in exact fractions, try jumbled and contradictory
-records, and run a million test days through the built program.
+The proofs cover runs that finish. Overflow in rounding a total, and in a ranking's arithmetic, is
+checked as the program runs. The tests compare whole reports and rankings with separate models in
+exact fractions, try jumbled and contradictory records, and run a million test days through the
+built program.
