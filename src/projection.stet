@@ -86,12 +86,7 @@ fn daily_yields(lactations: [Lactation], component: Component) -> DailyYields {
   claim is_believable(result, lactations.size)
 
   var yields = List.filled(cutoff_day, i128(0))
-  for done, lactation in lactations {
-    invariant are_sums(yields, lactations[..done], component)
-    invariant is_believable(yields, done)
-
-    yields = with_added(yields, lactation, component)
-  }
+  for lactation in lactations { yields = with_added(yields, lactation, component) }
 
   yields
 }

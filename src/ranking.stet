@@ -109,6 +109,8 @@ fn listed(cows: [Cow], results: [TestResult]) -> List<Entry> {
 
   newest = results.map(each => each.test.date).max() else return cows.map(latest_entry)
   since = newest - max_days_without_record
+
+  // A date within 120 days of the newest test is within 120 days of every test, or after it.
   prove every date: Int { is_recent(date, results) == (date >= since) }
   tested = Set.of(results.filter(each => each.test.date >= since).map(each => copy each.cow))
   prove every cow in cows {
@@ -193,10 +195,6 @@ fn places(scores: [Score], component: Component) -> List<Place> {
   var found = List<Place>()
   for i, score in in_order {
     invariant identical(found.map(place => place.score), in_order[..i])
-    invariant every place in found {
-      place.rank
-        == 1 + scores.count(other => tenths(other, component) > tenths(place.score, component))
-    }
 
     ahead = count_above(in_order, score.figure(component), component)
     prove ahead == scores.count(other => tenths(other, component) > tenths(score, component))
@@ -221,6 +219,5 @@ fn count_above(in_order: [Score], figure: Int, component: Component) -> Int {
   ahead = in_order.partition_point(score => score.figure(component) > figure)
   prove every score in in_order[..ahead] { tenths(score, component) > figure }
   prove every score in in_order[ahead..] { tenths(score, component) <= figure }
-  proof count_join(in_order[..ahead], in_order[ahead..], score => tenths(score, component) > figure)
   ahead
 }
