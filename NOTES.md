@@ -1,12 +1,18 @@
 # Notes
 
 ## Open questions
-None.
+- Should a lactation with too few fat or protein numbers be BARELY TESTED? A row with a blank is "a
+  test like any other", so ten weighings with one fat number would read "complete", against rule 5.
+  Rule 5 is kept: the limits of 3 tests and 70 days also apply to the tests that have a fat number,
+  and to those that have a protein number. Like any mark, it stars all three totals and keeps her
+  out of the ranking and the herd's curve. So a herd that never tests for protein can't be ranked,
+  even by milk.
 
 ## Rules that must always hold
-1. A total is the sum of the daily yields, read off straight lines between neighboring tests.
+1. A total is the sum of the daily yields, read off straight lines between neighboring tests. The
+   fat line passes over tests whose fat is blank, and the protein line does the same on its own.
 2. Fat and protein are turned into weights first, and the lines are drawn between those weights.
-3. No day after day 305 is counted, though the first test after it still shapes the line.
+3. No day after day 305 is counted, though a line's first test after it still shapes that line.
 4. Dry days add nothing, and tests on opposite sides of a dry period are never joined. Dry
    periods are known only from the lactations file.
 5. A partial or barely tested total never looks like a complete one.
@@ -18,6 +24,8 @@ None.
    herd's curve.
 10. A projection never looks like a complete total, and is never less than she has already given.
 11. Without `--rank`, nothing is projected.
+12. A blank is never read as 0, and never changes a milk figure in the report.
+13. Files with no blank fat or protein get the same answers as before blanks were allowed.
 
 ## Other rules
 - The dry-off date is a milking day, so a cow can be tested and dried off on the same day.
@@ -30,7 +38,8 @@ None.
 - A cow's name has to match exactly, apart from any kind of space around it. So 007 and 7 are two
   cows, and so are names that differ only in case, or in something invisible.
 - A date after today's local date is refused, so a planned dry-off can't finish a lactation.
-- A test needs all three numbers. Milk is 0 to 1,000 kg, and fat and protein add up to at most 100%.
+- Milk is 0 to 1,000 kg. Fat and protein are each 0 to 100%, and add up to at most 100%.
+- Any kind of space makes a fat or protein cell blank, but a word or a dash there is refused.
 - A cow in the lactations file can't have two tests on one date, even if they agree, or two calvings.
 - A dry-off date has to be on or after its calving date, and before the next one.
 - A test of 0 kg on a dry day is left out like any other test, but the lactation isn't marked.
