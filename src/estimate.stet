@@ -7,7 +7,7 @@ pub data Estimate { least: Int, most: Int }
 
 // Returns the report's total. Each of its days was rounded up by less than a nanogram.
 pub fn so_far(lactation: Lactation, component: Component) -> Estimate {
-  require not lactation.tests.is_empty()
+  require lactation.is_tested_for(component)
   claim result.most == lactation.total(component)
   claim lactation.days_counted() is some(days) and result.least == result.most - days
 

@@ -9,18 +9,35 @@ pub type Kilograms = Decimal(3) where 0 <= it <= 1000
 pub type Percent = Decimal(3) where 0 <= it <= 100
 
 pub type Component = milk | fat | protein
-pub data TestDay { date: DayNumber, milk: Kilograms, fat: Percent, protein: Percent }
 
+// Fat or protein is none where it was left blank, because the sample was spoiled.
+pub data TestDay { date: DayNumber, milk: Kilograms, fat: Percent?, protein: Percent? }
+
+pub fn TestDay.has(self, component: Component) -> Bool {
+  match component {
+    :milk => true
+    :fat => @fat is not none
+    :protein => @protein is not none
+  }
+}
+
+// A blank has no weight, not even 0.
 pub fn TestDay.weight(self, component: Component) -> Nanograms {
+  proved require @has(component)
   claim if component is :milk { result == @milk.units * 1_000_000_000 }
-  claim if component is :fat { result * 100_000 == @weight_of_milk() * @fat.units }
-  claim if component is :protein { result * 100_000 == @weight_of_milk() * @protein.units }
+  claim if component is :fat {
+    @fat is some(fat) and result * 100_000 == @weight_of_milk() * fat.units
+  }
+
+  claim if component is :protein {
+    @protein is some(protein) and result * 100_000 == @weight_of_milk() * protein.units
+  }
 
   // A unit of milk is a gram, and a thousandth of a percent of that is 10,000 nanograms.
   match component {
     :milk => @milk.units * 1_000_000_000
-    :fat => @milk.units * @fat.units * 10_000
-    :protein => @milk.units * @protein.units * 10_000
+    :fat => @milk.units * (@fat else never).units * 10_000
+    :protein => @milk.units * (@protein else never).units * 10_000
   }
 }
 
@@ -121,25 +138,40 @@ pub fn Lactation.days_counted(self) -> CountedDay? {
   min(@day_of(@dates.dried_off else last_test.date), cutoff_day)
 }
 
+pub fn Lactation.is_tested_for(self, component: Component) -> Bool {
+  @tests.any(test => test.has(component))
+}
+
+// Returns the tests that this component's line is drawn through, passing over the blanks.
+pub fn Lactation.tests_for(self, component: Component) -> List<TestDay> {
+  claim result == @tests.filter(test => test.has(component))
+  claim is_in_date_order(result)
+  claim if component is :milk { result == @tests }
+
+  @tests.filter(test => test.has(component))
+}
+
 pub fn Lactation.curve(self, component: Component) -> Curve {
-  require not @tests.is_empty()
-  claim result.points.size == @tests.size
-  claim every i, test in @tests {
+  require @is_tested_for(component)
+  claim result.points.size == @tests_for(component).size
+  claim every i, test in @tests_for(component) {
     result.points[i].day == test.date - @dates.calved + 1
       and result.points[i].weight == test.weight(component)
   }
 
-  Curve(@tests.map(test => Point { day: @day_of(test.date), weight: test.weight(component) }))
+  tests = @tests_for(component)
+  Curve(tests.map(test => Point { day: @day_of(test.date), weight: test.weight(component) }))
 }
 
-// Returns the total in nanograms, or none if she was never tested.
+// Returns the total in nanograms, or none if no test has a number for it.
 pub fn Lactation.total(self, component: Component) -> Int? {
-  claim (result is none) == @tests.is_empty()
+  claim (result is none) == not @is_tested_for(component)
   claim if result is some(total) and @days_counted() is some(days) {
     line = @curve(component)
     total == range_list(1, days + 1).sum(day => line.yield_on(day))
   }
 
+  if not @is_tested_for(component) { return none }
   days = try @days_counted()
   @curve(component).total_through(days)
 }

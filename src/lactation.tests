@@ -50,3 +50,38 @@ test "tests in the dry period and in other lactations don't shape the line" {
 test "a lactation with no tests has no total" {
   expect milked([], dried_off: 200).total(each(Component.all)) is none
 }
+
+fn spoiled(date: DayNumber, milk: Kilograms = 20) -> TestDay {
+  TestDay { date, milk, fat: none, protein: none }
+}
+
+test "the fat and protein lines each pass over their own blanks" {
+  lactation = milked([
+    TestDay { date: 1, milk: 10, fat: 4, protein: none },
+    TestDay { date: 2, milk: 50, fat: none, protein: 2 },
+    TestDay { date: 3, milk: 20, fat: 4, protein: 3 },
+    spoiled(4, 30),
+  ])
+
+  expect lactation.total(:milk) == (10 + 50 + 20 + 30) * kilogram
+  expect lactation.total(:fat) == (400 + 600 + 800 + 800) * kilogram / 1000
+  expect lactation.total(:protein) == (1000 + 1000 + 600 + 600) * kilogram / 1000
+}
+
+test "a line passes over blanks on day 305 and after it" {
+  lactation = milked([on(300, 20), spoiled(305), spoiled(307), on(310, 10)])
+  expect lactation.total(:milk) == 305 * 20 * kilogram
+  expect lactation.total(:fat) == (300 * 20 + 19 + 18 + 17 + 16 + 15) * kilogram * 4 / 100
+}
+
+test "a line doesn't reach past dry-off for a number" {
+  tests = [on(100), spoiled(190), on(201, 99), on(260, 99)]
+  expect milked(tests, dried_off: 200, next_calving: 260).total(:fat) == 160 * kilogram
+}
+
+test "with only blanks there's no total, though 0 gives one" {
+  lactation = milked([spoiled(10), TestDay { date: 20, milk: 20, fat: none, protein: 0 }])
+  expect lactation.total(:milk) == 20 * 20 * kilogram
+  expect lactation.total(:fat) is none
+  expect lactation.total(:protein) == 0
+}

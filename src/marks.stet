@@ -1,6 +1,6 @@
 // The reasons not to judge a cow by a lactation's totals.
 import ./curve { CountedDay, Curve, cutoff_day }
-import ./lactation { Lactation, TestDay }
+import ./lactation { Lactation, Percent, TestDay }
 
 must not panic
 
@@ -52,10 +52,14 @@ fn has_long_gap(lactation: Lactation) -> Bool {
 fn is_likely(test: TestDay) -> Bool {
   claim result
     == (1000 <= test.milk.units <= 100_000
-      and 1000 <= test.fat.units <= 15_000
-      and 1000 <= test.protein.units <= 15_000)
+      and (test.fat is not some(fat) or 1000 <= fat.units <= 15_000)
+      and (test.protein is not some(protein) or 1000 <= protein.units <= 15_000))
 
-  1 <= test.milk <= 100 and 1 <= test.fat <= 15 and 1 <= test.protein <= 15
+  1 <= test.milk <= 100 and not is_unlikely_share(test.fat) and not is_unlikely_share(test.protein)
+}
+
+fn is_unlikely_share(share: Percent?) -> Bool {
+  share is some(percent) and not (1 <= percent <= 15)
 }
 
 // The first test on day 305 or later is the last that shapes the totals.
