@@ -115,9 +115,9 @@ pub fn Lactation.tests_counted(self) -> Int {
   @tests.count(test => @day_of(test.date) <= cutoff_day)
 }
 
-// Returns the position of her first test on day 305 or later.
-pub fn Lactation.test_reaching_cutoff(self) -> Size? {
-  @tests.find_where(test => @day_of(test.date) >= cutoff_day)
+// Returns the position of her first test on day 305 or later that has a number for the component.
+pub fn Lactation.test_reaching_cutoff(self, component: Component) -> Size? {
+  @tests.find_where(test => test.has(component) and @day_of(test.date) >= cutoff_day)
 }
 
 // Returns none if she was never tested. With no dry-off date, counting stops at her last test,

@@ -1,6 +1,6 @@
 // The reasons not to judge a cow by a lactation's totals.
 import ./curve { CountedDay, Curve, cutoff_day }
-import ./lactation { Lactation, Percent, TestDay }
+import ./lactation { Component, Lactation, Percent, TestDay }
 
 must not panic
 
@@ -49,27 +49,40 @@ fn has_long_gap(lactation: Lactation) -> Bool {
   last_counted + 1 - untested_from > max_untested_days
 }
 
-fn is_likely(test: TestDay) -> Bool {
+// Judges the numbers that the component's weight is made of. The milk is one of them for all three.
+fn is_likely(test: TestDay, component: Component) -> Bool {
   claim result
     == (1000 <= test.milk.units <= 100_000
-      and (test.fat is not some(fat) or 1000 <= fat.units <= 15_000)
-      and (test.protein is not some(protein) or 1000 <= protein.units <= 15_000))
+      and (if component is :fat and test.fat is some(fat) { 1000 <= fat.units <= 15_000 })
+      and if component is :protein and test.protein is some(protein) {
+        1000 <= protein.units <= 15_000
+      })
 
-  1 <= test.milk <= 100 and not is_unlikely_share(test.fat) and not is_unlikely_share(test.protein)
+  1 <= test.milk <= 100 and match component {
+    :milk => true
+    :fat => not is_unlikely_share(test.fat)
+    :protein => not is_unlikely_share(test.protein)
+  }
 }
 
 fn is_unlikely_share(share: Percent?) -> Bool {
   share is some(percent) and not (1 <= percent <= 15)
 }
 
-// The first test on day 305 or later is the last that shapes the totals.
-fn has_unlikely_test(lactation: Lactation) -> Bool {
-  claim result
-    == any test in lactation.tests { shapes_totals(lactation, test) and not is_likely(test) }
+// A line's first test on day 305 or later is the last that shapes its total.
+fn has_unlikely_weight(lactation: Lactation, component: Component) -> Bool {
+  claim result == any test in lactation.tests {
+    shapes_total(lactation, test, component) and not is_likely(test, component)
+  }
 
-  tests = lactation.tests
-  last = lactation.test_reaching_cutoff() else return not tests.all(is_likely)
-  not tests[..last + 1].all(is_likely)
+  end = lactation.test_reaching_cutoff(component).map(last => last + 1) else lactation.tests.size
+  lactation.tests[..end].any(test => test.has(component) and not is_likely(test, component))
+}
+
+fn has_unlikely_test(lactation: Lactation) -> Bool {
+  claim result == any component: Component { has_unlikely_weight(lactation, component) }
+
+  Component.all.any(component => has_unlikely_weight(lactation, component))
 }
 
 // Whether the line to day 305 could cross a dry period whose dates haven't been entered yet.
@@ -84,7 +97,7 @@ fn may_have_calved(lactation: Lactation) -> Bool {
   }
 
   tests = lactation.tests
-  later = lactation.test_reaching_cutoff() else return false
+  later = lactation.test_reaching_cutoff(:milk) else return false
   later > 0 and tests[later].date - tests[later - 1].date - 1 >= min_hidden_dry_days
 }
 
@@ -117,10 +130,14 @@ spec fn rests_on_long_gap(lactation: Lactation) -> Bool {
   }
 }
 
-// Whether the test is on day 305 or before, or is the first one after with none on day 305 itself.
-spec fn shapes_totals(lactation: Lactation, test: TestDay) -> Bool {
+// Whether the test has a number for the component, and is on day 305 or before, or is the first
+// such test after with none on day 305 itself.
+spec fn shapes_total(lactation: Lactation, test: TestDay, component: Component) -> Bool {
   day_305 = lactation.dates.calved + 304
-  test.date <= day_305 or not any other in lactation.tests { day_305 <= other.date < test.date }
+  test.has(component)
+    and (test.date <= day_305 or not any other in lactation.tests {
+      other.has(component) and day_305 <= other.date < test.date
+    })
 }
 
 // Whether she has tests both before day 305 and from that day on, with 40 days or more between
@@ -187,7 +204,7 @@ pub fn of(lactation: Lactation) -> List<Mark> {
   // No doubt is cast on a finished lactation with sound records.
   claim if is_tested_regularly(lactation)
       and not lactation.gave_milk_while_dry
-      and lactation.tests.all(is_likely)
+      and every test in lactation.tests { is_likely(test, :fat) and is_likely(test, :protein) }
       and not may_have_calved(lactation) {
     result.is_empty()
   }

@@ -1,5 +1,5 @@
 import time { DayNumber }
-import ./lactation { Dates }
+import ./lactation { Dates, Kilograms }
 
 // She calves on date 1, so a date is also a day of the lactation.
 fn marks_for(
@@ -90,4 +90,36 @@ test "39 days without a test at day 305 pass and 40 don't, wherever they begin" 
 
 test "a gap that's over before day 305 isn't taken for a dry period" {
   expect marks_for([30, 90, 150, 210, 240, 304, 305]) == []
+}
+
+fn on(date: DayNumber, milk: Kilograms, fat: Percent?, protein: Percent?) -> TestDay {
+  TestDay { date, milk, fat, protein }
+}
+
+// These follow sound tests on days 50, 110, 170, 230 and 290, and she's dried off on day 400.
+fn marks_with(late: [TestDay]) -> List<Mark> {
+  days: List<DayNumber> = [50, 110, 170, 230, 290]
+  tests = (days.map(date => on(date, 20, 4, 3)) + late).sorted_by(test => test.date)
+  of(Lactation(Dates { calved: 1, dried_off: 400, next_calving: none }, tests))
+}
+
+test "a blank isn't unlikely, but the numbers beside it can be" {
+  date: DayNumber = each(300, 305, 310)
+  expect marks_with([on(date, 20, none, none)]) == []
+  expect marks_with([on(date, each(0, 200), none, none)]) == [:unlikely_test]
+  expect marks_with([on(date, 20, 0, none)]) == [:unlikely_test]
+  expect marks_with([on(date, 20, none, 0)]) == [:unlikely_test]
+}
+
+test "past a blank at day 305, just the numbers that its line reaches are checked" {
+  no_fat = on(each(305, 310), 20, none, 3)
+  expect marks_with([no_fat, on(340, 20, 40, 3)]) == [:unlikely_test]
+  expect marks_with([no_fat, on(340, 200, 4, 3)]) == [:unlikely_test]
+  expect marks_with([no_fat, on(340, 20, 4, 30)]) == []
+  expect marks_with([no_fat, on(320, 200, none, 30), on(340, 20, 4, 3)]) == []
+  expect marks_with([no_fat, on(320, 20, 4, 3), on(340, 200, 40, 30)]) == []
+
+  no_protein = on(no_fat.date, 20, 4, none)
+  expect marks_with([no_protein, on(340, 20, 4, 30)]) == [:unlikely_test]
+  expect marks_with([no_protein, on(340, 20, 40, 3)]) == []
 }

@@ -9,9 +9,9 @@ proof fn likely_tests_are_believable(lactation: Lactation, day: CountedDay) {
   tests = lactation.tests
   date = lactation.dates.calved + day - 1
   next = tests.find_where(test => test.date >= date) else (tests.size - 1)
-  prove is_likely(tests[next])
+  prove is_likely(tests[next], :fat) and is_likely(tests[next], :protein)
   if next > 0 and tests[next].date >= date {
-    prove is_likely(tests[next - 1])
+    prove is_likely(tests[next - 1], :fat) and is_likely(tests[next - 1], :protein)
     milk = lactation.curve(:milk)
     line_stays_believable(milk, lactation.curve(:fat), next, day)
     line_stays_believable(milk, lactation.curve(:protein), next, day)
