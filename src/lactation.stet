@@ -109,10 +109,11 @@ fn Lactation.day_of(self, date: DayNumber) -> Day {
   date - @dates.calved + 1
 }
 
-pub fn Lactation.tests_counted(self) -> Int {
-  claim result == @tests.count(test => test.date <= @dates.calved + 304)
+// Every test has milk, so by default they're all counted.
+pub fn Lactation.tests_counted(self, component: Component = :milk) -> Int {
+  claim result == @tests.count(test => test.has(component) and test.date <= @dates.calved + 304)
 
-  @tests.count(test => @day_of(test.date) <= cutoff_day)
+  @tests.count(test => test.has(component) and @day_of(test.date) <= cutoff_day)
 }
 
 // Returns the position of her first test on day 305 or later that has a number for the component.

@@ -1,6 +1,6 @@
 // The reasons not to judge a cow by a lactation's totals.
 import ./curve { CountedDay, Curve, cutoff_day }
-import ./lactation { Component, Lactation, Percent, TestDay }
+import ./lactation { Component, Lactation, Percent, TestDay, is_in_date_order }
 
 must not panic
 
@@ -31,15 +31,17 @@ fn is_partial(lactation: Lactation) -> Bool {
 
 // An interval that crosses day 305 is judged by its whole length, since its far end shapes the
 // line. Later intervals don't matter.
-fn has_long_gap(lactation: Lactation) -> Bool {
-  claim result == rests_on_long_gap(lactation)
+fn has_long_gap(lactation: Lactation, tests: [TestDay]) -> Bool {
+  proved require is_in_date_order(tests)
+    and every test in tests { lactation.dates.calved <= test.date }
+
+  claim result == rests_on_long_gap(lactation, tests)
 
   days = lactation.days_counted() else return false
   last_counted = lactation.dates.calved + days - 1
   var untested_from: Int = lactation.dates.calved
-  for i, test in lactation.tests {
-    invariant untested_from
-      == if i == 0 { lactation.dates.calved } else { lactation.tests[i - 1].date + 1 }
+  for i, test in tests {
+    invariant untested_from == if i == 0 { lactation.dates.calved } else { tests[i - 1].date + 1 }
 
     if untested_from > last_counted { return false }
     if test.date - untested_from > max_untested_days { return true }
@@ -47,6 +49,16 @@ fn has_long_gap(lactation: Lactation) -> Bool {
   }
 
   last_counted + 1 - untested_from > max_untested_days
+}
+
+// A blank tests nothing of fat or protein, so each total is judged by the tests on its own line.
+fn is_barely_tested(lactation: Lactation, component: Component) -> Bool {
+  claim result
+    == (lactation.tests_counted(component) < 3
+      or rests_on_long_gap(lactation, lactation.tests_for(component)))
+
+  lactation.tests_counted(component) < min_tests
+    or has_long_gap(lactation, lactation.tests_for(component))
 }
 
 // Judges the numbers that the component's weight is made of. The milk is one of them for all three.
@@ -107,7 +119,7 @@ fn Mark.applies_to(self, lactation: Lactation) -> Bool {
     :no_dry_off => is_partial(lactation) and lactation.dates.next_calving is not none
     :untested => lactation.tests.is_empty()
     :barely_tested => not lactation.tests.is_empty()
-      and (lactation.tests_counted() < min_tests or has_long_gap(lactation))
+      and Component.all.any(component => is_barely_tested(lactation, component))
     :milk_while_dry => lactation.gave_milk_while_dry
     :unlikely_test => has_unlikely_test(lactation)
     :may_have_calved => may_have_calved(lactation)
@@ -115,18 +127,18 @@ fn Mark.applies_to(self, lactation: Lactation) -> Bool {
 }
 
 // Whether there's a test in the 71 days that begin with `start`.
-spec fn is_tested_soon_after(lactation: Lactation, start: Int) -> Bool {
-  any test in lactation.tests { start <= test.date <= start + 70 }
+spec fn is_tested_soon_after(tests: [TestDay], start: Int) -> Bool {
+  any test in tests { start <= test.date <= start + 70 }
 }
 
 // Whether 71 days in a row have no test, and either all of them are counted, or the first is and a
 // later test draws a line across them.
-spec fn rests_on_long_gap(lactation: Lactation) -> Bool {
+spec fn rests_on_long_gap(lactation: Lactation, tests: [TestDay]) -> Bool {
   days = lactation.days_counted() else return false
   end = lactation.dates.calved + days
   any start in lactation.dates.calved..end {
-    not is_tested_soon_after(lactation, start)
-      and (start + 70 < end or any test in lactation.tests { test.date > start })
+    not is_tested_soon_after(tests, start)
+      and (start + 70 < end or any test in tests { test.date > start })
   }
 }
 
@@ -153,12 +165,12 @@ spec fn has_gap_at_cutoff(lactation: Lactation) -> Bool {
     }
 }
 
-// Whether she had 3 tests by day 305, and one at least every 71 days from calving until dry-off or,
-// if that has no date, until day 305 or later.
-spec fn is_tested_regularly(lactation: Lactation) -> Bool {
-  tests = lactation.tests
+// Whether she had 3 tests of the component by day 305, and one at least every 71 days from calving
+// until dry-off or, if that has no date, until day 305 or later.
+spec fn is_tested_regularly(lactation: Lactation, component: Component) -> Bool {
+  tests = lactation.tests_for(component)
   last = tests.last() else return false
-  lactation.tests_counted() >= 3
+  lactation.tests_counted(component) >= 3
     and tests[0].date <= lactation.dates.calved + 70
     and every i in 1..tests.size { tests[i].date <= tests[i - 1].date + 71 }
     and if lactation.dates.dried_off is some(dried_off) {
@@ -188,21 +200,24 @@ pub fn of(lactation: Lactation) -> List<Mark> {
   claim result.has(:untested) == lactation.tests.is_empty()
   claim result.has(:barely_tested)
     == (not lactation.tests.is_empty()
-      and (lactation.tests_counted() < 3 or rests_on_long_gap(lactation)))
+      and any component: Component { is_barely_tested(lactation, component) })
   claim result.has(:milk_while_dry) == lactation.gave_milk_while_dry
   claim result.has(:unlikely_test) == has_unlikely_test(lactation)
   claim result.has(:may_have_calved) == may_have_calved(lactation)
 
   // A gap that crosses day 305 counts in full, however few of its days are in the total.
-  claim every i in 1..lactation.tests.size {
-    earlier = lactation.tests[i - 1].date
-    if earlier < lactation.dates.calved + 304 and lactation.tests[i].date - earlier > 71 {
-      result.has(:barely_tested)
+  claim every component: Component {
+    tests = lactation.tests_for(component)
+    every i in 1..tests.size {
+      earlier = tests[i - 1].date
+      if earlier < lactation.dates.calved + 304 and tests[i].date - earlier > 71 {
+        result.has(:barely_tested)
+      }
     }
   }
 
   // No doubt is cast on a finished lactation with sound records.
-  claim if is_tested_regularly(lactation)
+  claim if every component: Component { is_tested_regularly(lactation, component) }
       and not lactation.gave_milk_while_dry
       and every test in lactation.tests { is_likely(test, :fat) and is_likely(test, :protein) }
       and not may_have_calved(lactation) {
@@ -215,11 +230,16 @@ pub fn of(lactation: Lactation) -> List<Mark> {
       and (days == 305 or lactation.dates.dried_off == lactation.dates.calved + days - 1)
   }
 
-  // It rests on at least 3 tests, and never on more than 70 days in a row without one.
-  claim if result.is_empty() { lactation.tests_counted() >= 3 }
+  // Each total rests on at least 3 numbers, and never on more than 70 days in a row without one.
+  claim if result.is_empty() {
+    every component: Component { lactation.tests_counted(component) >= 3 }
+  }
+
   claim if result.is_empty() and lactation.days_counted() is some(days) {
-    every start in lactation.dates.calved..lactation.dates.calved + days - 70 {
-      is_tested_soon_after(lactation, start)
+    every component: Component {
+      every start in lactation.dates.calved..lactation.dates.calved + days - 70 {
+        any test in lactation.tests { test.has(component) and start <= test.date <= start + 70 }
+      }
     }
   }
 
@@ -243,9 +263,12 @@ pub fn of(lactation: Lactation) -> List<Mark> {
     every day in 1..days + 1 { is_believable_on(lactation, day) }
   }
 
-  prove every i in 1..lactation.tests.size {
-    start = lactation.tests[i - 1].date + 1
-    is_tested_soon_after(lactation, start) == (lactation.tests[i].date <= start + 70)
+  prove every component: Component {
+    tests = lactation.tests_for(component)
+    every i in 1..tests.size {
+      start = tests[i - 1].date + 1
+      is_tested_soon_after(tests, start) == (tests[i].date <= start + 70)
+    }
   }
 
   prove every day in 1..306 {

@@ -123,3 +123,37 @@ test "past a blank at day 305, just the numbers that its line reaches are checke
   expect marks_with([no_protein, on(340, 20, 4, 30)]) == [:unlikely_test]
   expect marks_with([no_protein, on(340, 20, 40, 3)]) == []
 }
+
+// She's weighed every 10 days as well, with fat, protein or both left blank.
+fn marks_for_samples(
+  days: [DayNumber],
+  dried_off: DayNumber?,
+  last_weighed: DayNumber,
+  blanks: (Percent?, Percent?),
+) -> List<Mark> {
+  var tests = days.map(date => on(date, 20, 4, 3))
+  for date in 10..=last_weighed by 10 {
+    if not days.has(date) { tests.push(on(date, 20, blanks.0, blanks.1)) }
+  }
+
+  of(Lactation(Dates { calved: 1, dried_off, next_calving: none }, tests.sorted_by(it => it.date)))
+}
+
+test "fat and protein each need three numbers, and no long gap, however often she's weighed" {
+  blanks: (Percent?, Percent?) = each((none, 3), (4, none), (none, none))
+  expect marks_for_samples([], 60, 60, blanks) == [:barely_tested]
+  expect marks_for_samples([20, 50], 60, 60, blanks) == [:barely_tested]
+  expect marks_for_samples([20, 40, 50], 60, 60, blanks) == []
+  expect marks_for_samples([71, 80, 90], 90, 90, blanks) == []
+  expect marks_for_samples([72, 80, 90], 90, 90, blanks) == [:barely_tested]
+  expect marks_for_samples([10, 81, 90], 90, 90, blanks) == []
+  expect marks_for_samples([10, 82, 90], 90, 90, blanks) == [:barely_tested]
+  expect marks_for_samples([10, 20, 30], none, 100, blanks) == [:unfinished]
+  expect marks_for_samples([10, 20, 29], none, 100, blanks) == [:unfinished, :barely_tested]
+
+  early: List<DayNumber> = [30, 90, 150, 210]
+  expect marks_for_samples(early + [235], none, 400, blanks) == []
+  expect marks_for_samples(early + [234], none, 400, blanks) == [:barely_tested]
+  expect marks_for_samples(early + [270, 341], none, 400, blanks) == []
+  expect marks_for_samples(early + [270, 342], none, 400, blanks) == [:barely_tested]
+}
