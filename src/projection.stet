@@ -50,7 +50,7 @@ spec fn unmarked_305_day_lactations(cows: [Cow]) -> [Lactation] {
 
 // Only claims call this. It can't be a spec function, since it calls code that might not return.
 fn yield_of(lactation: Lactation, component: Component, day: CountedDay) -> Int? {
-  if lactation.tests.is_empty() { none } else { lactation.curve(component).yield_on(day) }
+  if lactation.is_tested_for(component) { lactation.curve(component).yield_on(day) } else { none }
 }
 
 // Whether each day has the sum of these lactations' yields on that day.
@@ -117,7 +117,8 @@ pub fn HerdCurve.can_project(self, lactation: Lactation) -> Bool {
   @size >= min_curve_size and qualifies(lactation)
 }
 
-// Returns her total so far, plus the forecast for the days after her last test.
+// Returns her total so far, plus the forecast for the days after her last test. That starts from
+// her line's weight on the test's day, which is the test's own unless it has a blank.
 pub fn HerdCurve.project(self, lactation: Lactation, component: Component) -> Estimate {
   require @can_project(lactation)
 
@@ -125,7 +126,11 @@ pub fn HerdCurve.project(self, lactation: Lactation, component: Component) -> Es
     and lactation.tests.last() is some(test)
     and is_forecast(
       result.most - given,
-      test.weight(component),
+      if test.has(component) {
+        test.weight(component)
+      } else {
+        lactation.curve(component).yield_on(test.date - lactation.dates.calved + 1)
+      },
       @yields(component),
       test.date - lactation.dates.calved + 1,
       @size,
@@ -135,7 +140,7 @@ pub fn HerdCurve.project(self, lactation: Lactation, component: Component) -> Es
   claim lactation.total(component) is some(given) and result.most >= given
 
   test_day = lactation.days_counted() else never
-  weight = lactation.tests[lactation.tests.size - 1].weight(component)
+  weight = lactation.curve(component).yield_on(test_day)
   so_far = estimate.so_far(lactation, component)
   rest = forecast(weight, @yields(component), test_day, @size)
   Estimate { least: so_far.least + rest.least, most: so_far.most + rest.most }

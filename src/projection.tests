@@ -12,7 +12,7 @@ fn cow_with(tests: [TestDay], dried_off: DayNumber? = none) -> Cow {
   herd.assemble([calving], results, edit problems).cows[0]
 }
 
-fn on(dates: [DayNumber], milk: Kilograms = 20, fat: Percent = 4) -> List<TestDay> {
+fn on(dates: [DayNumber], milk: Kilograms = 20, fat: Percent? = 4) -> List<TestDay> {
   dates.map(date => TestDay { date, milk, fat, protein: 3 })
 }
 
@@ -79,4 +79,22 @@ test "the steepest curve and the heaviest test fit, in a large herd" {
   fat = herd_curve.project(milking(on([10, 30, 60], 100, 15)), :fat)
   exact = (60 + 245 * 1500) * 15 * kilogram
   expect fat.least <= exact <= fat.most < exact + kilogram / 1000
+}
+
+test "a last test with a blank is projected from its own day, at her line's weight" {
+  herd_curve =
+    HerdCurve(List.filled(5, cow_with(on([50, 100]) + on([101, 170, 240, 305], 10), 305)))
+  lactation = milking(on([20, 50, 80], 25) + on([101], 25, none))
+  expect herd_curve.project(lactation, :fat).is_close_around(305 * kilogram)
+
+  // Her fat stays at 1 kg a day, though her milk has doubled.
+  doubled = milking(on([20, 50, 100], 25) + on([101], 50, none))
+  expect herd_curve.project(doubled, :milk).is_close_around((100 * 25 + 205 * 50) * kilogram)
+  expect herd_curve.project(doubled, :fat).is_close_around(305 * kilogram)
+}
+
+test "a lactation with too few fat numbers isn't projected, and doesn't shape the curve" {
+  herd_curve = HerdCurve(List.filled(5, halving_cow()))
+  expect not herd_curve.can_project(milking(on([10, 30], 20, each(4, none)) + on([60], 20, none)))
+  expect HerdCurve([cow_with(on([61, 122, 183, 244, 305], 20, none), 305)]).size == 0
 }
