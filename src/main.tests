@@ -687,3 +687,189 @@ test "the ranking matches the model" (seed: u64, column: Component) with scenari
     expect lines == ranking_model.lines(case, Int(column))
   })
 }
+
+test "the fat and protein lines pass over a spoiled sample, whose milk is used" with scenarios {
+  tests = """
+    Bella,2024-01-10,30,4,3
+    Bella,2024-02-09,40,,
+    Bella,2024-03-10,20,3,3
+    Bella,2024-04-09,20,3,3
+    """
+  stdout = """
+    Cow    Calved      Dried off   Days  Tests  Milk kg   Fat kg   Protein kg   Status
+    Bella  2024-01-01  2024-04-09   100      4   2845.0     83.7         71.9   complete (dried off early)
+
+    """
+  with_files("Bella,2024-01-01,2024-04-09", tests, () => {
+    expect run_command("l t") == CommandResult { stdout }
+  })
+}
+
+test "the fat and protein lines are level outside their own first and last numbers" with scenarios {
+  tests = """
+    Clover,2024-01-10,20,,3
+    Clover,2024-02-09,30,4,3
+    Clover,2024-03-10,30,5,4
+    Clover,2024-04-09,20,5,3
+    Clover,2024-05-09,10,6,\u{20}
+    """
+  stdout = """
+    Cow     Calved      Dried off   Days  Tests  Milk kg   Fat kg   Protein kg   Status
+    Clover  2024-01-01  2024-05-09   130      5   3045.0    149.7        105.0   complete (dried off early)
+
+    """
+  with_files("Clover,2024-01-01,2024-05-09", tests, () => {
+    expect run_command("l t") == CommandResult { stdout }
+  })
+}
+
+test "a spoiled last test still counts in an unfinished lactation's days" with scenarios {
+  tests = """
+    Daisy,2024-01-10,30,4,3
+    Daisy,2024-02-09,30,4,3
+    Daisy,2024-03-10,25,4,3
+    Daisy,2024-04-09,20,,
+    """
+  stdout = """
+    Cow    Calved      Dried off  Days  Tests  Milk kg   Fat kg   Protein kg   Status
+    Daisy  2024-01-01  -           100      4   2695.0*   110.9*        83.2*  UNFINISHED
+
+    * Don't judge a cow by a starred total.
+    UNFINISHED  Not dried off yet. The totals are partial, and stop at her last test.
+
+    """
+  with_files("Daisy,2024-01-01,", tests, () => {
+    expect run_command("l t") == CommandResult { stdout }
+  })
+}
+
+test "the fat line passes over a blank after day 305" with scenarios {
+  tests = """
+    Elsa,2023-07-20,20,4,3
+    Elsa,2023-09-18,20,4,3
+    Elsa,2023-11-17,20,4,3
+    Elsa,2024-01-16,20,4,3
+    Elsa,2024-03-16,20,4,3
+    Elsa,2024-04-15,14,,3
+    Elsa,2024-05-15,10,5,5
+    """
+  stdout = """
+    Cow   Calved      Dried off   Days  Tests  Milk kg   Fat kg   Protein kg   Status
+    Elsa  2023-06-01  2024-05-25   305      5   6076.0    243.4        182.3   complete
+
+    """
+  with_files("Elsa,2023-06-01,2024-05-25", tests, () => {
+    expect run_command("l t") == CommandResult { stdout }
+  })
+}
+
+test "the numbers beside a blank are checked, and 0 is a number" with scenarios {
+  tests = """
+    Fern,2024-01-10,20,4,3
+    Fern,2024-02-09,200,,
+    Fern,2024-03-10,20,4,3
+    Fern,2024-04-09,20,4,3
+    Gwen,2024-01-10,20,4,3
+    Gwen,2024-02-09,20,0,
+    Gwen,2024-03-10,20,4,3
+    Gwen,2024-04-09,20,4,3
+    """
+  stdout = """
+    Cow   Calved      Dried off   Days  Tests  Milk kg   Fat kg   Protein kg   Status
+    Fern  2024-01-01  2024-04-09   100      4   7400.0*    80.0*        60.0*  UNLIKELY TEST
+    Gwen  2024-01-01  2024-04-09   100      4   2000.0*    56.0*        60.0*  UNLIKELY TEST
+
+    * Don't judge a cow by a starred total.
+    UNLIKELY TEST  A test has a 0 or an unlikely number. Correct it, or remove its row.
+
+    """
+  with_files("Fern,2024-01-01,2024-04-09\nGwen,2024-01-01,2024-04-09", tests, () => {
+    expect run_command("l t") == CommandResult { stdout }
+  })
+}
+
+test "a spoiled sample on a dry day is left out like any other test" with scenarios {
+  tests = """
+    Hazel,2024-01-10,20,4,3
+    Hazel,2024-02-09,20,4,3
+    Hazel,2024-03-10,20,4,3
+    Hazel,2024-04-19,12,,
+    """
+  stdout = """
+    Cow    Calved      Dried off   Days  Tests  Milk kg   Fat kg   Protein kg   Status
+    Hazel  2024-01-01  2024-04-09   100      3   2000.0*    80.0*        60.0*  MILK WHILE DRY
+
+    * Don't judge a cow by a starred total.
+    MILK WHILE DRY  A test found milk after dry-off. A date is wrong, or a calving is missing.
+
+    """
+  stderr = "t:5: left out the test of cow Hazel on 2024-04-19: she was dry then\n"
+  with_files("Hazel,2024-01-01,2024-04-09", tests, () => {
+    expect run_command("l t") == CommandResult { exit_code: 1, stdout, stderr }
+  })
+}
+
+test "a blank milk weight is refused" with scenarios {
+  tests = """
+    Iris,2024-01-10,20,4,3
+    Iris,2024-02-09,,4,3
+    Iris,2024-03-10,20,4,3
+    Iris,2024-04-09,20,4,3
+    """
+  stderr = """
+    t:3: milk_kg: is empty, but must be a number with at most 3 decimal places
+    lactation: no totals, because of 1 problem
+
+    """
+  with_files("Iris,2024-01-01,2024-04-09", tests, () => {
+    expect run_command("l t") == CommandResult { exit_code: 2, stderr }
+  })
+}
+
+test "a cow whose last test has a blank is projected" with scenarios {
+  var lactations = "", tests = ""
+  for cow in ["A", "B", "C", "D", "E"] {
+    lactations += "{cow},2024-01-01,2024-10-31\n"
+    tests += tested(cow, [40, 100, 160, 205], "30,4,3")
+    tests += tested(cow, [130], if cow == "A" { "30,," } else { "30,4,3" })
+    tests += tested(cow, [255], "20,4,3") + tested(cow, [305], "10,4,3")
+  }
+
+  lactations += "Juno,2024-07-24,"
+  tests += tested("Juno", [10, 40, 70], "40,4,3", "2024-07-24") + "Juno,2024-10-31,36,,3"
+  stdout = """
+    Rank  Cow   Calved      Days  Tests  Milk kg   Fat kg   Protein kg   % of herd  Status
+       1  Juno  2024-07-24   100      4  10106.0~   434.1~       303.2~        126  PROJECTED
+       2  A     2024-01-01   305      7   8140.0    325.6        244.2          95  complete
+       2  B     2024-01-01   305      7   8140.0    325.6        244.2          95  complete
+       2  C     2024-01-01   305      7   8140.0    325.6        244.2          95  complete
+       2  D     2024-01-01   305      7   8140.0    325.6        244.2          95  complete
+       2  E     2024-01-01   305      7   8140.0    325.6        244.2          95  complete
+
+    ~ A forecast to day 305, from her last test and the herd's curve.
+
+    """
+  with_files(lactations, tests, () => {
+    expect run_command("--rank fat l t") == CommandResult { stdout }
+  })
+}
+
+test "a total with too few numbers is never shown as complete, or ranked" with scenarios {
+  lactations = "Ada,2024-01-01,2024-04-09\nBea,2024-01-01,2024-04-09"
+  tests = tested("Ada", [10, 40, 70, 100], "20,,3")
+    + tested("Bea", [10], "20,4,3")
+    + tested("Bea", [40, 70, 100], "20,4,")
+  report = """
+    Cow  Calved      Dried off   Days  Tests  Milk kg   Fat kg   Protein kg   Status
+    Ada  2024-01-01  2024-04-09   100      4   2000.0*       -         60.0*  BARELY TESTED
+    Bea  2024-01-01  2024-04-09   100      4   2000.0*    80.0*        60.0*  BARELY TESTED
+
+    * Don't judge a cow by a starred total.
+    BARELY TESTED  Fewer than 3 tests, or over 70 days without one. The totals are rough.
+
+    """
+  with_files(lactations, tests, () => {
+    expect run_command("l t") == CommandResult { stdout: report }
+    expect ranking_column("--rank {each("milk", "fat", "protein")} l t", 0) == "- -"
+  })
+}

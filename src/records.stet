@@ -21,8 +21,8 @@ data TestRow {
   cow: CowName,
   date: Date,
   milk_kg: Kilograms,
-  fat_pct: Percent,
-  protein_pct: Percent,
+  fat_pct: Percent?,
+  protein_pct: Percent?,
 }
 
 TestRow is csv.Csv
@@ -60,7 +60,7 @@ pub fn read_tests(text: Str, today: Date, edit problems: List<Problem>) -> List<
   var results = List<TestResult>()
   each_row<TestRow>(text, :tests, edit problems, (line, row) => {
     date = past_date("date", row.date, today)
-    if row.fat_pct + row.protein_pct > 100 {
+    if row.fat_pct is some(fat) and row.protein_pct is some(protein) and fat + protein > 100 {
       fail BadRow { message: "fat and protein add up to more than 100%" }
     }
 
@@ -149,6 +149,26 @@ fn looks_like_row(line: Str, columns: Int) -> Bool {
 
 fn decode<Row: csv.Csv + Owned>(reader: csv.Reader) -> Row {
   reader.decode<Row>(csv.RecordOptions { trim_cells: true }) catch e {
+    // The reader trims only plain spaces and tabs, but a spoiled sample's cell may have any kind.
+    cell = reader.get(e.column) else ""
+    if ["fat_pct", "protein_pct"].has(e.column) and not cell.is_empty() and cell.is_blank() {
+      return decode_without<Row>(reader, e.column)
+    }
+
     fail BadRow { message: "{e.column}: {e.message}" }
   }
+}
+
+// Decodes the current row as if its cell in this column were empty.
+fn decode_without<Row: csv.Csv + Owned>(reader: csv.Reader, column: Str) -> Row fails BadRow {
+  var out = csv.Writer.for_programs(',')
+  out.write_row(reader.names)
+  for i, cell in reader.row {
+    out.write_cell(if reader.names[i] == column { "" } else { cell })
+  }
+
+  text = out.take_text()
+  var again = csv.named_reader(text, ',') catch _ { panic("the header was just written") }
+  _ = again.next() catch _ { panic("the row was just written") }
+  decode<Row>(again)
 }

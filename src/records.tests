@@ -46,7 +46,7 @@ test "every bad test is named by its line" {
     A,2026-01-01,-1,4,3
     A,2026-01-01,1000.001,4,3
     A,2026-01-01,30.0001,4,3
-    A,2026-01-01,30,,3
+    A,2026-01-01,,4,3
     A,2026-01-01,30,4,101
     A,2026-01-01,30,60,41
     A,2026-01-01,1000,60,40
@@ -58,7 +58,7 @@ test "every bad test is named by its line" {
     "5: milk_kg: must be 0 to 1000",
     "6: milk_kg: must be 0 to 1000",
     "7: milk_kg: must be a number with at most 3 decimal places",
-    "8: fat_pct: is empty, but must be a number with at most 3 decimal places",
+    "8: milk_kg: is empty, but must be a number with at most 3 decimal places",
     "9: protein_pct: must be 0 to 100",
     "10: fat and protein add up to more than 100%",
   ]
@@ -118,7 +118,9 @@ table Line       | cells: Str                           | is_read: Bool | is_ref
   only_a_note    | ",,,,,sold"                          | false         | true
   only_a_cow     | "A,,,,,"                             | false         | true
   no_cow         | ",2026-01-01,30,4,3,"                | false         | true
-  no_protein     | "A,2026-01-01,30,4,,"                | false         | true
+  no_protein     | "A,2026-01-01,30,4,,"                | true          | false
+  spoiled        | "A,2026-01-01,30, ,,"                | true          | false
+  not_weighed    | "A,2026-01-01, ,4,3,"                | false         | true
   decimal_comma  | "A,2026-01-01,\"1,000\",4,3,"        | false         | true
   ambiguous_date | "A,01/02/2026,30,4,3,"               | false         | true
   tomorrow       | "A,2026-07-01,30,4,3,"               | false         | true
@@ -225,4 +227,34 @@ fn outcomes(text: Str) -> List<Text> {
   results = read_tests(text, today(), edit problems)
   results.map(each => "{lines[each.line - 1]}: {each.cow} {each.test}")
     + problems.map(each => "{lines[each.line - 1]}: {each.message}")
+}
+
+test "fat, protein or both may be blank, with any kind of space" {
+  fat = each(Blank.all).cell
+  protein = each(Blank.all).cell
+  rows = "A,1970-01-02,30,{fat},100\nA,1970-01-03,30,0,{protein}\nA,1970-01-04,30,{fat},{protein}"
+  var problems = List<Problem>()
+  expect read_tests(header + rows, today(), edit problems).map(each => each.test) == [
+    TestDay { date: 1, milk: 30, fat: none, protein: 100 },
+    TestDay { date: 2, milk: 30, fat: 0, protein: none },
+    TestDay { date: 3, milk: 30, fat: none, protein: none },
+  ]
+  expect problems.is_empty()
+}
+
+test "a blank excuses nothing else in its row" {
+  blank = each(Blank.all).cell
+  rows = [
+    "A,2026-01-01,{blank},{blank},{blank}",
+    "A,2026-01-01,30,{blank},101",
+    "A,2026-01-01,30,{each("-", "NA", "null", "4\u{a0}")},{blank}",
+    "A,2026-07-01,30,{blank},{blank}",
+  ]
+  problems = test_problems(header + rows.join("\n"))
+  expect problems[0].starts_with("2: milk_kg: ")
+  expect problems[1..] == [
+    "3: protein_pct: must be 0 to 100",
+    "4: fat_pct: must be a number with at most 3 decimal places",
+    "5: date: 2026-07-01 is in the future",
+  ]
 }
