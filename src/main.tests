@@ -60,12 +60,29 @@ test "a herd's report, worked out by hand" with scenarios {
 type Life = List<Story> where it.size <= 4
 
 test "the report matches the model" (ann: Life, bea: Life, seed: u64) with scenarios {
+  compare_with_model(ann.map(model.without_blanks), bea.map(model.without_blanks), seed)
+}
+
+test "the report matches the model with spoiled samples" (ann: Life, bea: Life, seed: u64)
+    with scenarios {
   compare_with_model(ann, bea, seed)
 }
 
 // Few drawn lactations get as far as day 305 without a long gap, so these have a head start.
 test "the report matches the model around day 305" (ann: Life, bea: Life, seed: u64)
     with scenarios {
+  compare_with_model(
+    ann.map(model.without_blanks).map(model.from_day_300),
+    bea.map(model.without_blanks).map(model.from_day_300),
+    seed,
+  )
+}
+
+test "the report matches the model with spoiled samples around day 305" (
+  ann: Life,
+  bea: Life,
+  seed: u64,
+) with scenarios {
   compare_with_model(ann.map(model.from_day_300), bea.map(model.from_day_300), seed)
 }
 
@@ -679,7 +696,15 @@ test "a projection that's exactly halfway between two figures goes up" with scen
 }
 
 test "the ranking matches the model" (seed: u64, column: Component) with scenarios {
-  case = ranking_model.random_herd(seed)
+  compare_ranking_with_model(ranking_model.random_herd(seed, false), column)
+}
+
+test "the ranking matches the model with spoiled samples" (seed: u64, column: Component)
+    with scenarios {
+  compare_ranking_with_model(ranking_model.random_herd(seed, true), column)
+}
+
+fn compare_ranking_with_model(case: Case, column: Component) {
   with_files(case.lactations.join("\n"), case.tests.join("\n"), () => {
     lines = run_command("--rank {column.name} l t").stdout
       .lines()[1..]

@@ -5,7 +5,7 @@ type Grams = Int where 0 <= it <= 1_000_000
 type Share = Int where 0 <= it <= 50_000  // in thousandths of a percent
 type Days = Int where 0 <= it <= 80
 
-pub data Visit { days_skipped: Days, milk: Grams, fat: Share, protein: Share }
+pub data Visit { days_skipped: Days, milk: Grams, fat: Share?, protein: Share? }
 
 // What happens to a cow from one calving to the next.
 pub data Story {
@@ -29,10 +29,21 @@ fn as_typed(story: Story) -> Story {
       else => Visit {
         ..visit,
         milk: 1000 + visit.milk % 99_001,
-        fat: 1000 + visit.fat % 14_001,
-        protein: 1000 + visit.protein % 14_001,
+        fat: visit.fat.map(share => Share(1000 + share % 14_001)),
+        protein: visit.protein.map(share => Share(1000 + share % 14_001)),
       }
     }
+  })
+
+  Story { ..story, visits }
+}
+
+// Drawn visits have so many blanks that few lactations would be complete, so this fills them in.
+pub fn without_blanks(story: Story) -> Story {
+  visits = story.visits.map(visit => Visit {
+    ..visit,
+    fat: visit.fat else 0,
+    protein: visit.protein else 0,
   })
 
   Story { ..story, visits }
@@ -44,6 +55,27 @@ pub fn from_day_300(story: Story) -> Story {
   Story { ..story, visits: List.filled(5, sound) + story.visits.first_items(4) }
 }
 
+// The days that have a number for one of milk, fat and protein, and their weights, in
+// hundred-millionths of a kilogram.
+pub data Line { days: List<Int> = [], weights: List<Int> = [] }
+
+// Column 0 is milk, 1 is fat and 2 is protein.
+fn share_of(visit: Visit, column: Int) -> Int? {
+  shares: List<Int?> = [100_000, visit.fat, visit.protein]
+  shares[column]
+}
+
+fn line_of(story: Story, column: Int) -> Line {
+  var line = Line {}
+  for i, day in test_days(story) {
+    share = share_of(story.visits[i], column) else continue
+    line.days.push(day)
+    line.weights.push(story.visits[i].milk * share)
+  }
+
+  line
+}
+
 // What the ranking's model needs to know of one row of the report.
 pub data Summary {
   name: Text,
@@ -51,7 +83,7 @@ pub data Summary {
   status: Text,
   counted: Int,
   test_days: List<Int>,
-  weights: List<List<Int>>,  // each test's milk, then each test's fat, and then its protein
+  lines: List<Line>,  // milk, fat and protein
 }
 
 // The rows of the two files, and the words of each row of the report that they should give.
@@ -71,8 +103,7 @@ pub fn Case.add_cow(edit self, name: Str, stories: [Story], first_eve: Int = 0) 
     dried_off = if story.is_dry_off_recorded { date(eve + last_milked) } else { "" }
     @lactations.push("{name},{date(eve + 1)},{dried_off}")
     for i, visit in story.visits {
-      numbers =
-        [visit.milk, visit.fat, visit.protein].map(n => "{n / 1000}.{(n % 1000).zero_pad(3)}")
+      numbers = [cell(visit.milk), cell(visit.fat), cell(visit.protein)]
       @tests.push("{name},{date(eve + days[i])},{numbers.join(",")}")
     }
 
@@ -89,19 +120,21 @@ pub fn Case.add_cow(edit self, name: Str, stories: [Story], first_eve: Int = 0) 
     var words: List<Text> = [name, date(eve + 1), if dried_off == "" { "-" } else { dried_off }]
     words.push(if days.is_empty() { "-" } else { "{counted}" })
     words.push("{days.count(day => day <= 305)}")
-    all_weights: List<List<Int>> = [
-      story.visits.map(visit => visit.milk * 100_000),
-      story.visits.map(visit => visit.milk * visit.fat),
-      story.visits.map(visit => visit.milk * visit.protein),
-    ]
-    for weights in all_weights {
-      words.push(if days.is_empty() { "-" } else { total(days, weights, counted) + star })
+    lines = [0, 1, 2].map(column => line_of(story, column))
+    for line in lines {
+      words.push(
+        if line.days.is_empty() { "-" } else { total(line.days, line.weights, counted) + star }
+      )
     }
 
     @report.push("{words.join(" ")} {status}")
-    @summaries.push(Summary { name, words, status, counted, test_days: days, weights: all_weights })
+    @summaries.push(Summary { name, words, status, counted, test_days: days, lines })
     eve += last_milked + story.dry_days
   }
+}
+
+fn cell(thousandths: Int?) -> Text {
+  thousandths.map(n => "{n / 1000}.{(n % 1000).zero_pad(3)}") else ""
 }
 
 fn date(number: Int) -> Text { "{Date.from_day_number(number)}" }
@@ -121,13 +154,12 @@ fn status_of(story: Story, counted: Int, is_latest: Bool, has_stray: Bool) -> Te
 
   if days.is_empty() {
     marks.push("UNTESTED")
-  } else if days.count(day => day <= 305) < 3 or longest_untested_run(days, counted) > 70 {
+  } else if [0, 1, 2].any(column => is_rough(line_of(story, column).days, counted)) {
     marks.push("BARELY TESTED")
   }
 
   if has_stray { marks.push("MILK WHILE DRY") }
-  shaping = days.count(day => day <= 305) + if days.has(305) { 0 } else { 1 }
-  if story.visits.first_items(shaping).any(is_unlikely) { marks.push("UNLIKELY TEST") }
+  if [0, 1, 2].any(column => uses_unlikely_number(story, column)) { marks.push("UNLIKELY TEST") }
   if is_latest
       and not story.is_dry_off_recorded
       and days.filter(day => day < 305).max() is some(before)
@@ -145,10 +177,23 @@ fn status_of(story: Story, counted: Int, is_latest: Bool, has_stray: Bool) -> Te
   }
 }
 
-fn is_unlikely(visit: Visit) -> Bool {
-  visit.milk < 1000
-    or visit.milk > 100_000
-    or [visit.fat, visit.protein].any(share => share < 1000 or share > 15_000)
+fn is_rough(days: [Int], counted: Int) -> Bool {
+  days.count(day => day <= 305) < 3 or longest_untested_run(days, counted) > 70
+}
+
+fn uses_unlikely_number(story: Story, column: Int) -> Bool {
+  days = line_of(story, column).days
+  shaping = days.count(day => day <= 305) + if days.has(305) { 0 } else { 1 }
+  story.visits
+    .filter(visit => share_of(visit, column) is not none)
+    .first_items(shaping)
+    .any(visit => {
+      visit.milk < 1000
+        or visit.milk > 100_000
+        or (column > 0
+          and share_of(visit, column) is some(share)
+          and (share < 1000 or share > 15_000))
+    })
 }
 
 fn longest_untested_run(days: [Int], counted: Int) -> Int {

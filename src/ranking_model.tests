@@ -6,13 +6,13 @@ import ./model { Case, Story, Summary, Visit }
 
 // About half of these herds have enough lactations for a curve. Some have only round numbers, and
 // some cows have a twin, so that there are ties.
-pub fn random_herd(seed: u64) -> Case {
+pub fn random_herd(seed: u64, has_blanks: Bool) -> Case {
   var rng = random.new(seed), case = Case {}, stories = List<Story>()
   step = if rng.below(2) == 0 { 1 } else { 1000 }
   for cow in 0..rng.below(16) {
     if cow == 0 or rng.below(6) > 0 {
-      stories = List.filled_by(rng.below(3), _ => random_story(edit rng, step, true))
-      stories.push(random_story(edit rng, step, false))
+      stories = List.filled_by(rng.below(3), _ => random_story(edit rng, step, has_blanks, true))
+      stories.push(random_story(edit rng, step, has_blanks, false))
     }
 
     // Her last record is near the newest, or else near the limit for being listed.
@@ -27,15 +27,16 @@ pub fn random_herd(seed: u64) -> Case {
   case
 }
 
-fn random_story(edit rng: random.Rng, step: Int, is_past: Bool) -> Story {
+fn random_story(edit rng: random.Rng, step: Int, has_blanks: Bool, is_past: Bool) -> Story {
   count = if is_past { 8 + rng.below(4) } else { rng.below(10) }
   longest_gap = if is_past or rng.below(3) > 0 { 50 } else { 10 }
+  percent_blank = if has_blanks and rng.below(if is_past { 3 } else { 1 }) == 0 { 15 } else { 0 }
   Story {
     visits: List.filled_by(count, _ => Visit {
       days_skipped: 14 + rng.below(longest_gap),
       milk: rng.below(50_000 / step) * step,
-      fat: rng.below(6000 / step) * step,
-      protein: rng.below(4000 / step) * step,
+      fat: if rng.below(100) < percent_blank { none } else { rng.below(6000 / step) * step },
+      protein: if rng.below(100) < percent_blank { none } else { rng.below(4000 / step) * step },
     }),
     days_after_last_visit: rng.below(75),
     is_dry_off_recorded: rng.below(10) < if is_past { 9 } else { 3 },
@@ -95,8 +96,8 @@ fn sum_of(fractions: [Fraction]) -> Fraction {
 
 // The weights are in hundred-millionths of a kilogram.
 fn yield_on(summary: Summary, column: Int, day: Int) -> Fraction {
-  days = summary.test_days
-  weights = summary.weights[column]
+  days = summary.lines[column].days
+  weights = summary.lines[column].weights
   before = days.find_last_where(each => each <= day) else 0
   after = days.find_where(each => each >= day) else (days.size - 1)
   if before == after { return Fraction(weights[before]) }
