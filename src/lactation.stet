@@ -14,6 +14,11 @@ pub type Component = milk | fat | protein
 pub data TestDay { date: DayNumber, milk: Kilograms, fat: Percent?, protein: Percent? }
 
 pub fn TestDay.has(self, component: Component) -> Bool {
+  // Only a blank is passed over, so 0 is still a number.
+  claim result
+    or (component is :fat and @fat is none)
+    or (component is :protein and @protein is none)
+
   match component {
     :milk => true
     :fat => @fat is not none
@@ -175,4 +180,14 @@ pub fn Lactation.total(self, component: Component) -> Int? {
   if not @is_tested_for(component) { return none }
   days = try @days_counted()
   @curve(component).total_through(days)
+}
+
+// No fat or protein, blank or not, can change the milk total.
+pub proof fn milk_ignores_samples(a: Lactation, b: Lactation) {
+  require a.dates == b.dates and a.tests.size == b.tests.size
+  require every i, test in a.tests {
+    test.date == b.tests[i].date and test.milk == b.tests[i].milk
+  }
+
+  claim a.total(:milk) == b.total(:milk) and a.days_counted() == b.days_counted()
 }

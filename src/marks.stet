@@ -44,10 +44,16 @@ fn has_long_gap(lactation: Lactation, tests: [TestDay]) -> Bool {
     invariant untested_from == if i == 0 { lactation.dates.calved } else { tests[i - 1].date + 1 }
 
     if untested_from > last_counted { return false }
-    if test.date - untested_from > max_untested_days { return true }
+    if test.date - untested_from > max_untested_days {
+      prove untested_from >= lactation.dates.calved
+        and not is_tested_soon_after(tests, untested_from)
+      return true
+    }
+
     untested_from = test.date + 1
   }
 
+  prove not is_tested_soon_after(tests, untested_from)
   last_counted + 1 - untested_from > max_untested_days
 }
 
@@ -180,16 +186,18 @@ spec fn is_tested_regularly(lactation: Lactation, component: Component) -> Bool 
     }
 }
 
-// Whether the day adds 1 to 100 kg of milk to the totals, of which 1% to 15% is fat, and the same
-// for protein. Rounding may add a nanogram.
-spec fn is_believable_on(lactation: Lactation, day: CountedDay) -> Bool {
-  if lactation.tests.is_empty() { return false }
+// Whether the day adds 1 to 100 kg of milk to the totals, and 1% of the least to 15% of the most in
+// fat or protein. If the line has no blank to pass over, that's 1% to 15% of the day's own milk.
+// Rounding may add a nanogram.
+spec fn is_believable_on(lactation: Lactation, component: Component, day: CountedDay) -> Bool {
+  if not lactation.is_tested_for(component) { return false }
+  weight = lactation.curve(component).yield_on(day)
+  if component is :milk { return 1_000_000_000_000 <= weight <= 100_000_000_000_000 }
   milk = lactation.curve(:milk).yield_on(day)
-  fat = lactation.curve(:fat).yield_on(day)
-  protein = lactation.curve(:protein).yield_on(day)
-  1_000_000_000_000 <= milk <= 100_000_000_000_000
-    and milk <= fat * 100 < milk * 15 + 100
-    and milk <= protein * 100 < milk * 15 + 100
+  10_000_000_000 <= weight <= 15_000_000_000_000
+    and if every test in lactation.tests { test.has(component) } {
+      milk <= weight * 100 < milk * 15 + 100
+    }
 }
 
 // Returns no marks for a lactation whose totals are complete.
@@ -260,7 +268,9 @@ pub fn of(lactation: Lactation) -> List<Mark> {
 
   // Every day in it has a yield that a cow could give, whichever tests that came from.
   claim if result.is_empty() and lactation.days_counted() is some(days) {
-    every day in 1..days + 1 { is_believable_on(lactation, day) }
+    every component: Component {
+      every day in 1..days + 1 { is_believable_on(lactation, component, day) }
+    }
   }
 
   prove every component: Component {
@@ -271,12 +281,27 @@ pub fn of(lactation: Lactation) -> List<Mark> {
     }
   }
 
-  prove every day in 1..306 {
-    if not lactation.tests.is_empty() and not has_unlikely_test(lactation) {
-      is_believable_on(lactation, day)
+  prove every component: Component {
+    every day in 1..306 {
+      if lactation.is_tested_for(component) and not has_unlikely_weight(lactation, component) {
+        is_believable_on(lactation, component, day)
+      }
     }
   } by {
-    likely_tests_are_believable(lactation, day)
+    likely_tests_are_believable(lactation, component, day)
+  }
+
+  prove every component: Component {
+    if is_tested_regularly(lactation, component) { not is_barely_tested(lactation, component) }
+  } by {
+    regular_tests_are_enough(lactation, component)
+  }
+
+  prove every component: Component {
+    every start in lactation.dates.calved..lactation.dates.calved + 305 {
+      is_tested_soon_after(lactation.tests_for(component), start)
+        == any test in lactation.tests { test.has(component) and start <= test.date <= start + 70 }
+    }
   }
 
   Mark.all.filter(mark => mark.applies_to(lactation))

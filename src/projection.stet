@@ -141,9 +141,26 @@ pub fn HerdCurve.project(self, lactation: Lactation, component: Component) -> Es
 
   test_day = lactation.days_counted() else never
   weight = lactation.curve(component).yield_on(test_day)
+  spec last = lactation.tests[lactation.tests.size - 1]
+  prove test_day == last.date - lactation.dates.calved + 1
+  prove if last.has(component) { weight == last.weight(component) } by {
+    line_meets_last_test(lactation, component, test_day)
+  }
+
   so_far = estimate.so_far(lactation, component)
   rest = forecast(weight, @yields(component), test_day, @size)
   Estimate { least: so_far.least + rest.least, most: so_far.most + rest.most }
+}
+
+proof fn line_meets_last_test(lactation: Lactation, component: Component, day: CountedDay) {
+  require lactation.tests.last() is some(last)
+    and last.has(component)
+    and day == last.date - lactation.dates.calved + 1
+  claim lactation.curve(component).yield_on(day)
+    == lactation.tests[lactation.tests.size - 1].weight(component)
+
+  tests = lactation.tests_for(component)
+  prove tests[tests.size - 1] == lactation.tests[lactation.tests.size - 1]
 }
 
 // Whether `nanograms` is the test's weight, times the herd's yield after its day, divided by the
