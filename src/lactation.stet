@@ -154,7 +154,10 @@ pub fn Lactation.tests_for(self, component: Component) -> List<TestDay> {
   claim is_in_date_order(result)
   claim if component is :milk { result == @tests }
 
-  @tests.filter(test => test.has(component))
+  // Blanks are rare, so one copy is cheaper than growing a new list.
+  var tests = copy @tests
+  tests.retain(test => test.has(component))
+  tests
 }
 
 pub fn Lactation.curve(self, component: Component) -> Curve {
