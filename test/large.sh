@@ -42,3 +42,10 @@ awk 'NR > 1 && NR <= 25001 {
   if ($1 != above * 1250 + 1 || $2 != cow || $6 != kg * 305 ".0~") wrong = 1
   if ($9 != int(kg * 100 / 29.5 + 0.5) || $10 != "PROJECTED") wrong = 1
 } END { exit wrong }' out
+
+# Spoil every May sample, and each July's protein. The yields are steady, so no figure may move.
+awk -F, -v OFS=, '$2 ~ /-05-/ { $4 = ""; $5 = " " } $2 ~ /-07-/ { $5 = "" } 1' tests.csv > spoiled.csv
+"$PROGRAM" --rank milk lactations.csv spoiled.csv > spoiled_out
+cmp out spoiled_out
+"$PROGRAM" lactations.csv spoiled.csv > out
+[ "$(grep -c ' 305  *10  *9150\.0  *366\.0  *274\.5  *complete$' out)" = 100000 ]
