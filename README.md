@@ -33,6 +33,11 @@ The tests file has a row for each cow on each test day. Numbers may have up to 3
 
     cow,date,milk_kg,fat_pct,protein_pct
     Bella,2024-02-05,31.3,4.09,3.29
+    Bella,2024-03-05,34.0,,
+
+If a sample was spoiled, enter the milk and leave `fat_pct`, `protein_pct` or both blank, as in that
+last row. Blank means empty or only spaces. Don't type 0, which is a number and drags her totals
+down. `milk_kg` can't be blank, and the header still needs every column.
 
 ## How a total is worked out
 - The calving date is day 1. Each test's percentages are turned into weights, and a day between two
@@ -41,6 +46,11 @@ The tests file has a row for each cow on each test day. Numbers may have up to 3
   test's, up to dry-off. With no dry-off date, counting stops at the last test.
 - Counting always stops at day 305. The first test after that still shapes the line.
 - Only the tests from a calving through its dry-off are used for that lactation.
+- A test with a blank is a test like any other, and brings no message. Its milk is used, and it
+  counts in `Days` and `Tests`.
+- The fat line is drawn through just the tests that have a fat number, passing over the blanks, even
+  past day 305. It's level before the first of those and after the last. If there are none, the fat
+  total is `-`. Protein works the same way, on its own.
 
 `Days` is the number of days added up, and `Tests` is the number of tests on those days. Totals are
 rounded to 0.1 kg, and are starred if the lactation has any of these marks:
@@ -50,9 +60,9 @@ rounded to 0.1 kg, and are starred if the lactation has any of these marks:
 | UNFINISHED | She has no dry-off date, and no test on day 305 or later. The totals are partial. |
 | NO DRY-OFF DATE | The same, but she has calved again. Fill in the date to finish the totals. |
 | UNTESTED | There are no tests, so no totals are shown. |
-| BARELY TESTED | Fewer than 3 tests by day 305, or over 70 days in a row without one. A gap between tests that crosses day 305 counts in full. |
+| BARELY TESTED | Fewer than 3 tests by day 305, or over 70 days in a row without one. A gap between tests that crosses day 305 counts in full. The same limits apply to just the tests that have a fat number, and to just those that have a protein number, so too many blanks give this mark whatever `Tests` says. |
 | MILK WHILE DRY | A test found milk between dry-off and her next calving, so a date is wrong or a calving is missing. |
-| UNLIKELY TEST | A test that shapes the totals has milk under 1 kg or over 100 kg, or fat or protein under 1% or over 15%. Those tests are all of hers through day 305 and, if there's none on day 305 itself, the first one after. The test is still used as written, so correct it or remove its row. |
+| UNLIKELY TEST | A number that shapes a total is unlikely: milk under 1 kg or over 100 kg, or fat or protein under 1% or over 15%. A blank never is. Those numbers are all of hers through day 305 and, for each line that has no number on day 305 itself, its first one after, with that test's milk. The test is still used as written, so correct it or remove its row. |
 | MAY HAVE CALVED | She has no dry-off date and no later calving, and 40 or more days without a test lie between her last test before day 305 and her first on that day or later. They could hide a dry period, so check her dates. |
 
 The last two marks have limits:
@@ -60,6 +70,9 @@ The last two marks have limits:
 - A dry period under 40 days can pass, and so can a missing calving before day 305. Nor is a gap
   taken for a dry period once the lactation has a dry-off date or a later calving. Two lactations
   are then joined, and the total may read "complete".
+- A test with a blank closes a gap for MAY HAVE CALVED, as any test does. So a fat or protein line
+  that passes over a blank on day 305 or later can cross a later dry period that you haven't
+  entered.
 
 ## Ranking the herd
 `--rank milk`, `--rank fat` or `--rank protein` prints a ranking in place of the report.
@@ -84,7 +97,8 @@ The last two marks have limits:
   60 or later, and the curve has at least 5 lactations. Each day after that test, through day 305,
   gets the test's weight, times the herd's yield on that day, divided by the herd's yield on the
   test's day. Those days are added to her total so far, which is then rounded to 0.1 kg and given a
-  `~`. `Days` and `Tests` are still the report's.
+  `~`. `Days` and `Tests` are still the report's. Where that test has a blank, its weight is the one
+  that her line has on its day.
 - **Order.** Lactations with no mark and projected ones are ranked together, highest first. Equal
   printed figures share a rank (1, 2, 2, 4) and keep the report's order. The other listed cows
   follow, unranked, in the report's order.
@@ -119,17 +133,21 @@ The proofs take your files at their word, so a mistake that the marks miss still
 Proved, for any lactation:
 - Percentages are turned into weights exactly. Each day's yield is on the line between the
   neighboring tests' weights, to the nanogram, or level with the first or last test outside them.
+  Each line goes through exactly the tests that have a number for it, and with none there's no
+  total.
+- No fat or protein, blank or not, changes the milk total or the days counted.
 - A total is the sum of those yields from day 1 through day 305 or dry-off, whichever is first. With
   no dry-off date, it runs through day 305 or her last test.
 - Of the cow's tests, a lactation uses exactly those from its calving through its dry-off that come
   before her next calving.
 - Each mark is given exactly when the table of marks above says, and a gap that crosses day 305
-  counts in full. So a lactation with no mark has all 305 days or every day through dry-off, at
-  least 3 tests, and no more than 70 counted days in a row without one. And one that's finished and
-  regularly tested has no mark, unless it has milk while dry, an unlikely test, or the gap that MAY
-  HAVE CALVED describes.
-- Each day in a total with no mark has 1 to 100 kg of milk, with 1% to 15% each of fat and protein,
-  to the nanogram.
+  counts in full. So a lactation with no mark has all 305 days or every day through dry-off. Each of
+  its milk, fat and protein has at least 3 numbers, and no more than 70 counted days in a row
+  without one. And one that's finished and regularly tested for all three has no mark, unless it has
+  milk while dry, an unlikely test, or the gap that MAY HAVE CALVED describes.
+- Each day in a total with no mark has 1 to 100 kg of milk, and 0.01 to 15 kg each of fat and
+  protein. If the lactation has no blank fat, the fat is 1% to 15% of that day's milk, to the
+  nanogram, and likewise for protein.
 - With no dry-off date and no later calving in the file, a total has a mark if she was really dried
   off before day 305, had 40 or more dry days with no test, and calved on day 305 or later.
 - Working out its totals and marks can't overflow or index out of range.
@@ -147,8 +165,8 @@ Proved, for any records that were read:
 Proved, of the report:
 - There's one row for each lactation, with its cow, its calving date, and its milk, fat and protein
   in that order, each rounded to the nearest 0.1 kg.
-- A total is starred exactly when its lactation has a mark. The status then lists just those marks,
-  and otherwise begins with "complete".
+- A total other than `-` is starred exactly when its lactation has a mark. The status then lists
+  just those marks, and otherwise begins with "complete".
 - A run on your files ends with 0 or 1 only after printing that whole report, or with `--rank` the
   whole ranking, and with 0 only if no test was left out.
 
@@ -166,7 +184,8 @@ Proved, of a ranking:
 
 The proofs stop at these jobs, which are only tested:
 - Reading: that each row of a file is read correctly or refused, that a good one is accepted, and
-  finding today's date. Also that a bad row stops the report, and that sound files get one.
+  finding today's date. Also that a bad row stops the report, that sound files get one, and that a
+  blank cell is read as a blank and not as 0.
 - Wording and layout: the headings, the marks' names, the legend, how dates are written, the `Dried
   off`, `Days` and `Tests` cells, the words after "complete", lining up the columns, and the order
   of the cows.
