@@ -1,5 +1,5 @@
 // Forecasts an unfinished lactation to day 305, from her last test and the herd's curve.
-import ./curve { CountedDay, Nanograms, cutoff_day }
+import ./curve { CountedDay, Curve, Nanograms, cutoff_day }
 import ./estimate { Estimate }
 import ./herd { Cow }
 import ./lactation { Component, Lactation }
@@ -161,6 +161,12 @@ proof fn line_meets_last_test(lactation: Lactation, component: Component, day: C
 
   tests = lactation.tests_for(component)
   prove tests[tests.size - 1] == lactation.tests[lactation.tests.size - 1]
+  line_meets_point(lactation.curve(component), tests.size - 1, day)
+}
+
+proof fn line_meets_point(line: Curve, at: Size, day: CountedDay) {
+  require at < line.points.size and line.points[at].day == day
+  claim line.yield_on(day) == line.points[at].weight
 }
 
 // Whether `nanograms` is the test's weight, times the herd's yield after its day, divided by the
