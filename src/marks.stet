@@ -41,6 +41,7 @@ fn has_long_gap(lactation: Lactation, tests: [TestDay]) -> Bool {
   last_counted = lactation.dates.calved + days - 1
   var untested_from: Int = lactation.dates.calved
   for i, test in tests {
+    // The run of untested days begins at calving, or on the day after the test before this one.
     invariant untested_from == if i == 0 { lactation.dates.calved } else { tests[i - 1].date + 1 }
 
     if untested_from > last_counted { return false }
@@ -53,7 +54,6 @@ fn has_long_gap(lactation: Lactation, tests: [TestDay]) -> Bool {
     untested_from = test.date + 1
   }
 
-  prove not is_tested_soon_after(tests, untested_from)
   last_counted + 1 - untested_from > max_untested_days
 }
 

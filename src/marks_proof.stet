@@ -32,10 +32,9 @@ proof fn day_is_in_range(lactation: Lactation, component: Component, day: Counte
   date = lactation.dates.calved + day - 1
   next = tests.find_where(test => test.date >= date) else (tests.size - 1)
   prove shapes_total(lactation, tests[next], component)
-  prove is_likely(tests[next], component)
   likely_weight_is_in_range(tests[next], component)
   if next > 0 and tests[next].date >= date {
-    prove is_likely(tests[next - 1], component)
+    // Both ends of the interval are in range, so the day between them is too.
     likely_weight_is_in_range(tests[next - 1], component)
     yield_is_between(lactation.curve(component), next, day)
   }

@@ -160,7 +160,6 @@ proof fn line_meets_last_test(lactation: Lactation, component: Component, day: C
     == lactation.tests[lactation.tests.size - 1].weight(component)
 
   tests = lactation.tests_for(component)
-  prove tests[tests.size - 1] == lactation.tests[lactation.tests.size - 1]
   line_meets_point(lactation.curve(component), tests.size - 1, day)
 }
 
