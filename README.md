@@ -128,31 +128,34 @@ A ranking has the same messages and exit codes as the report.
 | 3 | The report couldn't be written. |
 
 ## What's proved and what's tested
-The proofs take your files at their word, so a mistake that the marks miss still gives a wrong total.
+The proofs start from the rows that were read, and take them at their word. So a mistake that the
+marks miss still gives a wrong total. Reading the files is only tested, and has a known bug: two
+stray quotes, such as ditto marks, can hide rows with no message and exit code 0 (see REVIEWS.md).
 
 Proved, for any lactation:
 - Percentages are turned into weights exactly. Each day's yield is on the line between the
   neighboring tests' weights, to the nanogram, or level with the first or last test outside them.
   Each line goes through exactly the tests that have a number for it, and with none there's no
   total.
-- No fat or protein, blank or not, changes the milk total or the days counted.
+- No fat or protein, blank or not, changes the report's milk total or the days counted. It can still
+  bring a mark, which stars her milk and keeps her from being ranked. A mark also keeps her out of
+  the herd's curve, which can change other cows' projected milk.
 - A total is the sum of those yields from day 1 through day 305 or dry-off, whichever is first. With
   no dry-off date, it runs through day 305 or her last test.
 - Of the cow's tests, a lactation uses exactly those from its calving through its dry-off that come
   before her next calving.
-- Each mark is given exactly when the table of marks above says, and a gap that crosses day 305
-  counts in full. So a lactation with no mark has all 305 days or every day through dry-off. Each of
-  its milk, fat and protein has at least 3 numbers, and no more than 70 counted days in a row
-  without one. And one that's finished and regularly tested for all three has no mark, unless it has
-  milk while dry, an unlikely test, or the gap that MAY HAVE CALVED describes.
+- Each mark is given exactly when the table of marks above says.
+- A lactation with no mark has all 305 days, or every day through dry-off. Its milk, fat and protein
+  each have at least 3 numbers, and no more than 70 counted days in a row without one.
 - Each day in a total with no mark has 1 to 100 kg of milk, and 0.01 to 15 kg each of fat and
   protein. If the lactation has no blank fat, the fat is 1% to 15% of that day's milk, to the
   nanogram, and likewise for protein.
-- With no dry-off date and no later calving in the file, a total has a mark if she was really dried
-  off before day 305, had 40 or more dry days with no test, and calved on day 305 or later.
+- A dry period that you haven't entered brings a mark, if she was last milked before day 305, was
+  dry and untested for 40 days or more, and calved on day 305 or later. This holds only while the
+  file has no dry-off date for the lactation, and no later calving.
 - Working out its totals and marks can't overflow or index out of range.
 
-Proved, for any records that were read:
+Proved, of the rows that were read:
 - They're found to contradict each other exactly when a cow in the lactations file has two calvings
   or two tests on one date, or a dry-off that isn't before a later calving. Then no report or
   ranking is printed.
@@ -183,9 +186,9 @@ Proved, of a ranking:
   higher figures, and equal figures keep the report's order, as do the unranked rows.
 
 The proofs stop at these jobs, which are only tested:
-- Reading: that each row of a file is read correctly or refused, that a good one is accepted, and
-  finding today's date. Also that a bad row stops the report, that sound files get one, and that a
-  blank cell is read as a blank and not as 0.
+- Reading the files: that every good row is read correctly, that a blank isn't read as 0, that a bad
+  row stops the report, and that sound files get one.
+- Reading the command line, and finding today's date.
 - Wording and layout: the headings, the marks' names, the legend, how dates are written, the `Dried
   off`, `Days` and `Tests` cells, the words after "complete", lining up the columns, and the order
   of the cows.
