@@ -53,3 +53,64 @@ These follow README.md or NOTES.md, so they aren't counted as bugs. Each was run
    date, a cow last tested 115 days ago is still projected.
 5. **A wrong number that's still likely passes.** 52 typed for 25 added 810 kg to a complete total.
    So does a file cut short in its last cell: a protein of 3.45 is read as 3, or as a spoiled sample.
+
+## 2027-01-06, second review, at ddc7070
+
+### What was tried
+- The command line, 13 settings of `TZ` at an hour when the date differed, and closed or full streams.
+- Other encodings and line endings, byte-order marks, control characters in names, and columns with
+  names close to the real ones, such as `fat_pct.1`.
+- 6,000 damaged files, beside a build from before blanks were allowed. None panicked, and the two
+  differed only where a fat or protein cell was blank. The 24 given cases pass.
+- 3,000 files with quoted notes or stray quotes, in up to three columns in any position.
+- 16,384 columns, a million blank rows and 440,000 bad rows. The slowest took 7 s, and no ranking
+  took much longer than its report.
+
+### Bug 1: ditto marks also drop rows whose dates are all plain and right
+The last review's bug is still there, and doesn't need an odd date. Use its lactations file, and
+these tests, where line 3 stops at its ditto mark with no comma for the empty `vet`:
+
+    cow,date,milk_kg,fat_pct,protein_pct,note,vet
+    B,2024-01-10,20,4,3,lame,Jo
+    B,2024-02-09,20,4,3,"
+    B,2024-03-10,40,4,3,",Jo
+    B,2024-04-09,20,4,3,,
+
+- **Right answer:** exit 2, naming line 3, as it does with `x` in place of each quote. By rule 6 of
+  NOTES.md, no record is dropped without a word. Her four tests give 2600.0 kg of milk.
+- **What it did:** exit 0, no message, 3 tests and 2000.0 kg, "complete (dried off early)".
+- The last review's input also loses its row with dates written as `2024-01-10Z` or
+  `2024-01-10+01:00`, which the program accepts.
+
+### Bug 2 (minor): a properly quoted note of two lines can get the whole herd refused
+Give it either of these lactations files, written as a spreadsheet would, with any sound tests file:
+
+    cow,calved,dried_off,note
+    B,2024-01-01,2024-04-09,"Vet checked:
+    calf, cow, udder, feet"
+
+    cow,calved,note,dried_off
+    B,2024-01-01,"lame, left foot
+    trimmed, rested, better",2024-04-09
+
+- **Right answer:** the report. README.md says that other columns are ignored, and NOTES.md that a
+  quoted cell may have several lines unless each has a date and enough cells. Neither note has a date.
+- **What it did:** exit 2 and no report, with "a quote that opens here takes in the rows below it"
+  for line 2, though there's no row below it.
+- The first file is accepted with `dam` for the note's `cow`. The second is accepted until her
+  dry-off date is filled in.
+
+### For the owner to decide
+These follow README.md or NOTES.md, and the last review doesn't list them. Each was run.
+
+1. **One bad test day can take the best cow to the bottom of the ranking.** A projection rests on her
+   last test alone. After three tests of 40 kg, 12 kg on day 95 took a cow from 12200.0 kg and first
+   of six to 5886.0 kg and last. Her row says only PROJECTED, and README.md's limits don't warn of it.
+2. **A calving date that's typed too late stars the wrong lactation.** With 2025-03-01 for 2025-01-01,
+   her sound 2024 lactation gets MILK WHILE DRY. The 2025 one reads "complete (dried off early)" and is
+   ranked, at 6928.0 kg for a true 9190.0. The two tests that were left out are named, with exit 1.
+3. **A dry-off date that's typed too late adds up to 70 dry days, with no mark.** With 2024-11-01 for
+   2024-09-01, a cow got 9150.0 kg, "complete", for a true 7350.0, and exit 0.
+4. **The legend still says to remove a row that has a 0.** For a spoiled sample typed as 0, the cure is
+   now a blank, which it doesn't mention. Removing the row took a true 2600.0 kg of milk to 2000.0, and
+   took the star off.
