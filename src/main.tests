@@ -898,3 +898,39 @@ test "a total with too few numbers is never shown as complete, or ranked" with s
     expect ranking_column("--rank {each("milk", "fat", "protein")} l t", 0) == "- -"
   })
 }
+
+const line_break_refusal = "a cell can't have a line break. Remove it, or the stray quote."
+
+test "ditto marks are refused, however the rows between them are written" with scenarios {
+  with_times = """
+    cow,date,milk_kg,fat_pct,protein_pct,note
+    B,2024-01-10 00:00:00,20,4,3,lame
+    B,2024-02-09 00:00:00,20,4,3,"
+    B,2024-03-10 00:00:00,40,4,3,"
+    B,2024-04-09 00:00:00,20,4,3,
+
+    """
+  with_short_row = """
+    cow,date,milk_kg,fat_pct,protein_pct,note,vet
+    B,2024-01-10,20,4,3,lame,Jo
+    B,2024-02-09,20,4,3,"
+    B,2024-03-10,40,4,3,",Jo
+    B,2024-04-09,20,4,3,,
+
+    """
+  tests_file = each(with_times, with_short_row)
+  stderr = "t:3: {line_break_refusal}\nlactation: no totals, because of 1 problem\n"
+  with_files("B,2024-01-01,2024-04-09", "", () => {
+    write_file("t", tests_file)
+    expect run_command("l t") == CommandResult { exit_code: 2, stderr }
+  })
+}
+
+test "a note of two lines is refused for its line break, whatever it says" with scenarios {
+  note = "\"Vet checked:\n{each("calf, cow, udder, feet", "all well")}\""
+  stderr = "l:2: {line_break_refusal}\nlactation: no totals, because of 1 problem\n"
+  with_files("", tested("B", [10, 40, 70, 100]), () => {
+    write_file("l", "cow,calved,dried_off,note\nB,2024-01-01,2024-04-09,{note}\n")
+    expect run_command("l t") == CommandResult { exit_code: 2, stderr }
+  })
+}
