@@ -258,3 +258,83 @@ test "a blank excuses nothing else in its row" {
     "5: date: 2026-07-01 is in the future",
   ]
 }
+
+// How a row may be typed. It needn't be right to be owed a reading or a refusal.
+data TypedRow {
+  date: Spelling,
+  note: Note,
+  position: Position,
+  lacks_last_cell: Bool,
+  ending: Ending,
+}
+
+table Spelling | date: Str {
+  plain        | "2026-01-01"
+  midnight     | "2026-01-01 00:00:00"
+  zoned        | "2026-01-01+01:00"
+  mistyped     | "01/01/2026"
+}
+
+table Ending | text: Str {
+  unix       | "\n"
+  windows    | "\r\n"
+  old_mac    | "\r"
+}
+
+type FewRows = List<TypedRow> where it.size <= 3
+
+test "quotes never hide a row without a refusal" (first: TypedRow, others: FewRows) {
+  // Drawn quotes seldom pair up, so each row is also tried in the first one's column, with its
+  // note.
+  is_paired = each(false, true)
+  rows = [first] + others
+  var tests = with_note("{header.trim()},vet", :plain, first.position)
+  var lactations = with_note("cow,calved,dried_off,x,y,vet", :plain, first.position)
+  for row in rows {
+    noted = if is_paired { first } else { row }
+    for (is_test, numbers) in [(true, "30,4,3"), (false, ",,")] {
+      cells = "A,{row.date.date},{numbers}{if row.lacks_last_cell { "" } else { "," }}"
+      edit file = if is_test { tests } else { lactations }
+      file.add(with_note(cells, noted.note, noted.position).trim_suffix("\n") + row.ending.text)
+    }
+  }
+
+  var in_tests = List<Problem>(), in_lactations = List<Problem>()
+  expect read_tests(tests, today(), edit in_tests).size == rows.size or not in_tests.is_empty()
+  expect read_calvings(lactations, today(), edit in_lactations).size == rows.size
+    or not in_lactations.is_empty()
+}
+
+table Shape | cells: Str {
+  full      | "A,2026-01-01,30,4,3,"
+  blank     | ",,,,,"
+  short     | ""
+}
+
+// Which of a row's cells gets a line break, and of what kind.
+type Break = (Position, Ending)
+
+test "just the rows with a line break are refused for one, each by its first line" (
+  above: List<Break?>,
+  in_header: Break?,
+  below: List<(Shape, Break?)>,
+) {
+  rows: List<(Text, Break?)> = above.first_items(2).map(at => (copy Shape.blank.cells, at))
+    + [("{header.trim()},note", in_header)]
+    + below.map(((shape, at)) => (copy shape.cells, at))
+  var text = "", expected = List<Text>()
+  for (row, line_break) in rows {
+    var cells: List<Text> = row.split(',').map(cell => copy cell)
+    if line_break is some((position, ending)) {
+      at = position % cells.size
+      cells[at] = "\"{cells[at]}{ending.text}\""
+      expected.push(
+        "{text.count("\n") + 1}: a cell can't have a line break. Remove it, or the stray quote."
+      )
+    }
+
+    text.add("{cells.join(",")}\n")
+  }
+
+  expect test_problems(text).filter(problem => problem.contains("line break")) == expected
+}
