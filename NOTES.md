@@ -16,7 +16,8 @@
 4. Dry days add nothing, and tests on opposite sides of a dry period are never joined. Dry
    periods are known only from the lactations file.
 5. A partial or barely tested total never looks like a complete one.
-6. No record is dropped or guessed at without my being told.
+6. No record is dropped or guessed at without my being told. Quotes never hide a row without a
+   refusal.
 7. UNLIKELY TEST and MAY HAVE CALVED are given exactly when README.md says, and a total that has one
    never looks complete.
 8. Those two marks change no total, day count, test count, other mark or exit code.
@@ -25,7 +26,6 @@
 10. A projection never looks like a complete total, and is never less than she has already given.
 11. Without `--rank`, nothing is projected.
 12. A blank is never read as 0, and never changes a milk figure in the report.
-13. Files with no blank fat or protein get the same answers as before blanks were allowed.
 
 ## Other rules
 - The dry-off date is a milking day, so a cow can be tested and dried off on the same day.
@@ -45,12 +45,12 @@
 - A test of 0 kg on a dry day is left out like any other test, but the lactation isn't marked.
 - A column's name may be in any case, with spaces around it. Two columns of one name are refused,
   even if neither is used.
-- Rows whose cells are all blank are skipped, whatever their length, and even above the header.
+- Rows whose cells are all blank are skipped, whatever their length, and even above the header,
+  unless a cell has a line break.
 - A break in the CSV itself, such as a row with too few cells, stops the reading of that file, so
-  later mistakes show up only on the next run.
-- A quoted cell may have several lines, unless they look like rows of the file, each with a date and
-  enough cells. That's refused, since it's what two stray quotes, such as ditto marks, make of the
-  rows between them.
+  later mistakes may show up only on the next run.
+- A line break is an LF or a CR, even a lone one. A row that has one in a cell, and the wrong number
+  of cells too, is named for both.
 - `--rank` takes only `milk`, `fat` or `protein`. Any other word is a bad argument.
 - The newest date in the tests file may be that of a test that was left out, even one of a cow that
   isn't in the lactations file.

@@ -22,6 +22,10 @@ Build it with `stet build`, which writes tmp/main, and give it your two files:
 Both are UTF-8 CSV with a header, commas between cells and a point in decimals. Rows and columns may
 be in any order, and other columns are ignored.
 
+Notes must fit on one line. A cell with a line break is refused in any column, even in the header or
+a blank row, since two stray quotes, such as ditto marks, make just such a cell of the rows between
+them. Each such row is named by its first line. Quoted cells on one line are fine.
+
 The lactations file has a row for each calving. `dried_off` is the last day that she was milked, and
 is blank until that has happened.
 
@@ -129,8 +133,7 @@ A ranking has the same messages and exit codes as the report.
 
 ## What's proved and what's tested
 The proofs start from the rows that were read, and take them at their word. So a mistake that the
-marks miss still gives a wrong total. Reading the files is only tested, and has a known bug: two
-stray quotes, such as ditto marks, can hide rows with no message and exit code 0 (see REVIEWS.md).
+marks miss still gives a wrong total. Reading the files is only tested.
 
 Proved, for any lactation:
 - Percentages are turned into weights exactly. Each day's yield is on the line between the
@@ -186,8 +189,8 @@ Proved, of a ranking:
   higher figures, and equal figures keep the report's order, as do the unranked rows.
 
 The proofs stop at these jobs, which are only tested:
-- Reading the files: that every good row is read correctly, that a blank isn't read as 0, that a bad
-  row stops the report, and that sound files get one.
+- Reading the files: that every good row is read correctly, that a blank isn't read as 0, that
+  quotes hide no row, that a bad row stops the report, and that sound files get one.
 - Reading the command line, and finding today's date.
 - Wording and layout: the headings, the marks' names, the legend, how dates are written, the `Dried
   off`, `Days` and `Tests` cells, the words after "complete", lining up the columns, and the order

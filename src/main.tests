@@ -934,3 +934,16 @@ test "a note of two lines is refused for its line break, whatever it says" with 
     expect run_command("l t") == CommandResult { exit_code: 2, stderr }
   })
 }
+
+test "line breaks are listed among the other bad rows, in order of line" with scenarios {
+  stderr = """
+    t:2: milk_kg: must be 0 to 1000
+    t:3: {line_break_refusal}
+    t:5: cow: can't be blank
+    lactation: no totals, because of 3 problems
+
+    """
+  with_files("", "B,2024-01-10,-1,4,3\n\"B\n\",2024-01-11,20,4,3\n,2024-01-12,20,4,3", () => {
+    expect run_command("l t") == CommandResult { exit_code: 2, stderr }
+  })
+}

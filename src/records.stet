@@ -29,8 +29,6 @@ TestRow is csv.Csv
 
 type BadRow { message: Text }
 
-const runaway_quote = "a quote that opens here takes in the rows below it"
-
 // Adds a problem for each row that it leaves out.
 pub fn read_calvings(text: Str, today: Date, edit problems: List<Problem>) -> List<Calving> {
   claim (old problems).is_prefix_of(problems)
@@ -88,13 +86,9 @@ fn each_row<Row: csv.Csv + Owned>(
   handle: fn(Int, Row) fails BadRow,
 ) {
   cleared = with_blank_rows_emptied(text)
+  refuse_line_breaks(cleared, source, edit problems)
   {
     var reader = csv.named_reader(cleared, ',')
-    if hides_rows(reader.names) {
-      problems.push(Problem { source, line: reader.line, message: runaway_quote })
-      return
-    }
-
     reader.rename_columns(normalized)
     missing = csv.column_names<Row>().filter(name => not reader.names.has(name))
     if not missing.is_empty() {
@@ -104,13 +98,7 @@ fn each_row<Row: csv.Csv + Owned>(
     }
 
     while reader.next() {
-      // A blank row is still here if it has a line break between quotes.
-      if reader.row.all(cell => cell.is_blank()) { continue }
-      if hides_rows(reader.row) {
-        problems.push(Problem { source, line: reader.line, message: runaway_quote })
-        continue
-      }
-
+      if has_line_break(reader.row) { continue }  // It has been refused already.
       handle(reader.line, decode<Row>(reader)) catch e {
         problems.push(Problem { source, line: reader.line, message: e.message })
       }
@@ -128,24 +116,32 @@ fn with_blank_rows_emptied(text: Str) -> Text {
     .join("\n")
 }
 
+// A CR between its quotes is a line break, which has to stay to be refused.
 fn is_blank_cell(written: Str) -> Bool {
-  written.is_blank() or (written.count("\"") == 2 and written.replace("\"", "").is_blank())
+  written.is_blank()
+    or (written.count("\"") == 2
+      and written.replace("\"", "").is_blank()
+      and not written.split('"').list()[1].has('\r'))
 }
 
 fn normalized(cell: Str) -> Text { unicode.trim(cell).lower_ascii() }
 
-// Two stray quotes, such as ditto marks, make one valid cell of all that's between them. What gives
-// it away is that several of the row's lines could each be a row.
-fn hides_rows(row: [Text]) -> Bool {
-  row.any(cell => cell.has('\n'))
-    and row.join(",").lines().count(line => looks_like_row(line, row.size)) > 1
+// Two stray quotes, such as ditto marks, make one valid cell of all the rows between them, and
+// nothing tells that from a note of several lines. This reads without a header, so that it sees
+// every row, whatever its length. It leaves a break in the CSV for `each_row` to report.
+fn refuse_line_breaks(text: Str, source: Source, edit problems: List<Problem>) {
+  if not text.has('"') { return }
+
+  var reader = csv.reader(text, ',')
+  while (reader.next() catch _ { false }) {
+    if has_line_break(reader.row) {
+      message = "a cell can't have a line break. Remove it, or the stray quote."
+      problems.push(Problem { source, line: reader.line, message })
+    }
+  }
 }
 
-// Each record has a date, and each header has a column called cow.
-fn looks_like_row(line: Str, columns: Int) -> Bool {
-  cells = line.split(',').map(normalized)
-  cells.size >= columns and cells.any(cell => cell == "cow" or Date.parse(cell) is not none)
-}
+fn has_line_break(row: [Text]) -> Bool { row.any(cell => cell.has('\n') or cell.has('\r')) }
 
 fn decode<Row: csv.Csv + Owned>(reader: csv.Reader) -> Row {
   reader.decode<Row>(csv.RecordOptions { trim_cells: true }) catch e {

@@ -100,10 +100,18 @@ test "a file whose meaning would have to be guessed is refused" {
     == ["2: a quote isn't closed"]
 }
 
+test "a line break doesn't excuse broken CSV, or hide the breaks after it" {
+  expect test_problems("{header}A,\"\n\"\nA,2026-01-01,30,4,\"\n\"\n\"").sorted() == [
+    "2: a cell can't have a line break. Remove it, or the stray quote.",
+    "2: a row has a different number of cells than the header",
+    "4: a cell can't have a line break. Remove it, or the stray quote.",
+  ]
+}
+
 test "ditto marks don't hide the rows between them" {
   rows = "A,2026-01-01,10,4,3,lame\nA,2026-01-02,10,4,3,\"\nA,2026-01-03,90,4,3,\"\n"
   expect test_problems("{header.trim()},note\n{rows}")
-    == ["3: a quote that opens here takes in the rows below it"]
+    == ["3: a cell can't have a line break. Remove it, or the stray quote."]
 }
 
 // The cells are in the order of `header`, and then there's a note.
@@ -111,10 +119,10 @@ table Line       | cells: Str                           | is_read: Bool | is_ref
   good           | "A,2026-01-01,30,4,3,"               | true          | false
   no_milk        | "A,2026-01-01,0,0,0,"                | true          | false
   like_a_comment | "#7,2026-01-01,30,4,3,"              | true          | false
-  two_line_note  | "A,2026-01-01,30,4,3,\"lame\nleft\"" | true          | false
+  two_line_note  | "A,2026-01-01,30,4,3,\"lame\nleft\"" | false         | true
   empty          | ""                                   | false         | false
   blank_cells    | " ,,, ,,"                            | false         | false
-  only_a_break   | ",,,,,\"\n\""                        | false         | false
+  only_a_break   | ",,,,,\"\n\""                        | false         | true
   only_a_note    | ",,,,,sold"                          | false         | true
   only_a_cow     | "A,,,,,"                             | false         | true
   no_cow         | ",2026-01-01,30,4,3,"                | false         | true
@@ -145,7 +153,7 @@ test "each row that isn't blank is read or refused, by its own line" (
   var problems = List<Problem>()
   results = read_tests(text, today(), edit problems)
   expect results.map(result => result.line) == accepted
-  expect problems.map(problem => problem.line) == refused
+  expect problems.map(problem => problem.line).sorted() == refused
 }
 
 // What someone may type in a column of notes. Only a spreadsheet can be trusted to pair its quotes.
@@ -188,7 +196,7 @@ test "whatever the notes say, a file is read in full or refused" (
   expect calvings.map(each => each.cow) == cows or problems.any(each => each.source is :lactations)
   expect results.map(each => each.cow) == cows or problems.any(each => each.source is :tests)
   if not heading.has_stray_quote and not notes.any(note => note.has_stray_quote) {
-    expect problems.is_empty()
+    expect problems.size == 2 * ([heading] + notes).count(note => note.cell.has('\n'))
   }
 }
 
