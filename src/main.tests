@@ -947,3 +947,75 @@ test "line breaks are listed among the other bad rows, in order of line" with sc
     expect run_command("l t") == CommandResult { exit_code: 2, stderr }
   })
 }
+
+const sharp_drop_note =
+  "SHARP DROP: her milk fell by over a third at her last test. Wait for the next."
+
+// Returns the tests of a cow that calved on 2024-07-29, with this milk on days 5, 35, 65 and 95.
+fn monthly(cow: Str, milk: [Str]) -> Text {
+  List.filled_by(4, i => tested(cow, [5 + 30 * i], "{milk[i]},4,3", "2024-07-29")).join("")
+}
+
+test "a cow whose milk fell by over a third at her last test isn't projected" with scenarios {
+  var lactations = "", tests = ""
+  for (cow, milk) in [("Anna", 20), ("Bess", 22), ("Cora", 24), ("Dot", 26), ("Eve", 28)] {
+    lactations += "{cow},2024-01-01,2024-10-31\n"
+    tests += tested(cow, [65, 125, 185, 245, 305], "{milk},4,3")
+  }
+
+  lactations += "Fern,2024-07-29,\nGwen,2024-07-29,\nHazel,2024-07-29,\nIris,2024-07-29,"
+  tests += [
+    monthly("Fern", ["40", "40", "40", "12"]),
+    monthly("Gwen", ["30", "30", "30", "20"]),
+    monthly("Hazel", ["30", "30", "30", "19.999"]),
+    monthly("Iris", ["40", "40", "12", "40"]),
+  ].join("")
+  stdout = """
+    Rank  Cow    Calved      Days  Tests  Milk kg   Fat kg   Protein kg   % of herd  Status
+       1  Iris   2024-07-29    95      4  11360.0~   454.4~       340.8~        145  PROJECTED
+       2  Eve    2024-01-01   305      5   8540.0    341.6        256.2         109  complete
+       3  Dot    2024-01-01   305      5   7930.0    317.2        237.9         101  complete
+       4  Cora   2024-01-01   305      5   7320.0    292.8        219.6          93  complete
+       5  Gwen   2024-07-29    95      4   6895.0~   275.8~       206.9~         88  PROJECTED
+       6  Bess   2024-01-01   305      5   6710.0    268.4        201.3          86  complete
+       7  Anna   2024-01-01   305      5   6100.0    244.0        183.0          78  complete
+       -  Fern   2024-07-29    95      4        -        -            -           -  not ranked: UNFINISHED, SHARP DROP
+       -  Hazel  2024-07-29    95      4        -        -            -           -  not ranked: UNFINISHED, SHARP DROP
+
+    ~ A forecast to day 305, from her last test and the herd's curve.
+    {sharp_drop_note}
+
+    """
+  with_files(lactations, tests, () => {
+    expect run_command("--rank fat l t") == CommandResult { stdout }
+    expect not run_command("l t").stdout.contains("SHARP DROP")
+  })
+}
+
+test "a sharp drop is named whatever the curve's size, if she'd otherwise qualify" with scenarios {
+  lactations = """
+    Anna,2024-01-01,2024-10-31
+    Joy,2024-07-29,2024-10-31
+    Kay,2024-09-27,
+    Fern,2024-07-29,
+    """
+  tests = [
+    tested("Anna", [65, 125, 185, 245, 305]),
+    monthly("Joy", ["40", "40", "40", "12"]),
+    tested("Kay", [5, 20], "40,4,3", "2024-09-27") + "Kay,2024-10-31,12,4,3\n",
+    monthly("Fern", ["40", "40", "40", "12"]),
+  ].join("")
+  stdout = """
+    Rank  Cow   Calved      Days  Tests  Milk kg   Fat kg   Protein kg   % of herd  Status
+       1  Anna  2024-01-01   305      5   6100.0    244.0        183.0         129  complete
+       2  Joy   2024-07-29    95      4   3366.0    134.6        101.0          71  complete (dried off early)
+       -  Kay   2024-09-27    35      3        -        -            -           -  not ranked: UNFINISHED
+       -  Fern  2024-07-29    95      4        -        -            -           -  not ranked: UNFINISHED, SHARP DROP
+
+    {sharp_drop_note}
+
+    """
+  with_files(lactations, tests, () => {
+    expect run_command("--rank milk l t") == CommandResult { stdout }
+  })
+}
