@@ -26,6 +26,15 @@ pub type Score {
     and is_fair(@fat, @entry.lactation.total(:fat), @is_projected)
     and is_fair(@protein, @entry.lactation.total(:protein), @is_projected)
 
+  // No cow is ranked on a projection from a sharp drop.
+  claim if @is_projected { keeps_two_thirds(@entry.lactation) }
+
+// Whether her last test has at least two thirds of the milk of the one before it.
+spec fn keeps_two_thirds(lactation: Lactation) -> Bool {
+  tests = lactation.tests
+  tests.size >= 2 and 3 * tests[tests.size - 1].milk.units >= 2 * tests[tests.size - 2].milk.units
+}
+
 // Only a projection differs from what she has given, and it's never less.
 spec fn is_fair(total: Estimate, given: Int?, is_projected: Bool) -> Bool {
   given is some(nanograms)
