@@ -1,12 +1,11 @@
 # Notes
 
 ## Open questions
-- Should a lactation with too few fat or protein numbers be BARELY TESTED? A row with a blank is "a
-  test like any other", so ten weighings with one fat number would read "complete", against rule 5.
-  Rule 5 is kept: the limits of 3 tests and 70 days also apply to the tests that have a fat number,
-  and to those that have a protein number. Like any mark, it stars all three totals and keeps her
-  out of the ranking and the herd's curve. So a herd that never tests for protein can't be ranked,
-  even by milk.
+- Should a cow be held back when her fat or protein would be projected from an earlier sick day?
+  Take tests of 40, 40, 12 and 40 kg, where the last sample was spoiled. Her milk has recovered, so
+  she's projected, but her fat and protein lines are still level with the 12 kg day, and she ranks
+  far too low by those. A sharp drop is taken to be only what README.md says, a fall in milk at her
+  last test, since the line under the table would be untrue of her.
 
 ## Rules that must always hold
 1. A total is the sum of the daily yields, read off straight lines between neighboring tests. The
@@ -26,6 +25,7 @@
 10. A projection never looks like a complete total, and is never less than she has already given.
 11. Without `--rank`, nothing is projected.
 12. A blank is never read as 0, and never changes a milk figure in the report.
+13. No cow is ranked on a projection from a sharp drop.
 
 ## Other rules
 - The dry-off date is a milking day, so a cow can be tested and dried off on the same day.

@@ -98,22 +98,31 @@ The last two marks have limits:
 - **The herd's curve** is the sum, day by day, of every lactation that has no mark and all 305 days,
   including earlier ones and those of cows that aren't listed. Milk, fat and protein each have one.
 - **Projection.** A lactation is projected if UNFINISHED is its only mark, its last test is on day
-  60 or later, and the curve has at least 5 lactations. Each day after that test, through day 305,
-  gets the test's weight, times the herd's yield on that day, divided by the herd's yield on the
-  test's day. Those days are added to her total so far, which is then rounded to 0.1 kg and given a
-  `~`. `Days` and `Tests` are still the report's. Where that test has a blank, its weight is the one
-  that her line has on its day.
+  60 or later and isn't a sharp drop, and the curve has at least 5 lactations. Each day after that
+  test, through day 305, gets the test's weight, times the herd's yield on that day, divided by the
+  herd's yield on the test's day. Those days are added to her total so far, which is then rounded to
+  0.1 kg and given a `~`. `Days` and `Tests` are still the report's. Where that test has a blank,
+  its weight is the one that her line has on its day.
+- **Sharp drop.** If UNFINISHED is her only mark, and her last test is on day 60 or later and has
+  under two thirds of the milk of her test before it, she may have been ill that day. She reads
+  `not ranked: UNFINISHED, SHARP DROP` in every ranking, whatever the curve's size. Exactly two
+  thirds is fine. It isn't a mark, so the report omits it.
 - **Order.** Lactations with no mark and projected ones are ranked together, highest first. Equal
   printed figures share a rank (1, 2, 2, 4) and keep the report's order. The other listed cows
   follow, unranked, in the report's order.
 - **% of herd** is her total as a percentage of the ranked cows' mean, both unrounded. A half goes
   up.
 
-Lines under the table say when the curve was too small to project from, and how many cows weren't
-listed.
+Lines under the table explain `~` and SHARP DROP, and say when the curve was too small to project
+from, and how many cows weren't listed. A cow with a sharp drop doesn't bring the line on the curve.
 
 A ranking has limits:
 - It makes no allowance for age, so first-calvers rank low.
+- A smaller drop, of a third or less, is still projected, so a mild illness on her last test day
+  still lowers her whole forecast.
+- Only the milk of her last two tests is compared. So a second sick test in a row is projected. And
+  if she has recovered but her last sample was spoiled, her fat and protein are projected from the
+  sick day's weights.
 - A projection supposes that she milks through day 305. A cow that has left is projected too, until
   you enter her dry-off date or she has had no record for over 120 days.
 - The limits of UNLIKELY TEST and MAY HAVE CALVED stand. A wrong total that they miss is ranked, and
@@ -183,6 +192,8 @@ Proved, of a ranking:
   above. With no mark, she's ranked on the report's totals. An unranked row shows no totals.
 - A projection follows the formula above, erring upward by the nanogram rounding of the herd's
   yields. It's never less than she has already given.
+- No cow is ranked on a projection whose last test has under two thirds of the milk of the test
+  before it.
 - A ranked total has `~`, and its row says PROJECTED, exactly when it's a projection. Otherwise the
   status begins with "complete". Milk, fat and protein are in that order.
 - The ranked rows come first, highest printed figure first. A rank is one more than the number of

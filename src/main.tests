@@ -1019,3 +1019,16 @@ test "a sharp drop is named whatever the curve's size, if she'd otherwise qualif
     expect run_command("--rank milk l t") == CommandResult { stdout }
   })
 }
+
+test "the line on sharp drops comes before those on the curve and unlisted cows" with scenarios {
+  tests = monthly("Fern", ["40", "40", "40", "12"]) + monthly("Gwen", ["30", "30", "30", "20"])
+  notes = """
+    {sharp_drop_note}
+    Too few complete 305-day lactations to project from: 0 of 5.
+    Cows not listed, with no record for over 120 days: 1.
+
+    """
+  with_files("Fern,2024-07-29,\nGwen,2024-07-29,\nUna,2020-01-01,", tests, () => {
+    expect run_command("--rank protein l t").stdout.ends_with("\n\n{notes}")
+  })
+}

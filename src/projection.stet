@@ -8,8 +8,7 @@ import ./marks
 const first_day_to_project_from = 60
 pub const min_curve_size = 5
 
-// Whether she's projected, provided that the herd's curve has enough lactations.
-pub fn qualifies(lactation: Lactation) -> Bool {
+fn is_due_for_projection(lactation: Lactation) -> Bool {
   claim result
     == (marks.of(lactation) == [:unfinished]
       and any test in lactation.tests { test.date >= lactation.dates.calved + 59 })
@@ -17,6 +16,25 @@ pub fn qualifies(lactation: Lactation) -> Bool {
   marks.of(lactation) == [:unfinished]
     and lactation.days_counted() is some(last_test_day)
     and last_test_day >= first_day_to_project_from
+}
+
+// Whether she's held back because her last test, on which a forecast rests, may be of a sick day.
+pub fn has_sharp_drop(lactation: Lactation) -> Bool {
+  spec milk = lactation.tests.map(test => test.milk.units)
+  claim result
+    == (is_due_for_projection(lactation)
+      and milk.size >= 2
+      and 3 * (milk[milk.size - 2] - milk[milk.size - 1]) > milk[milk.size - 2])
+
+  [.., previous, last] = lactation.tests else return false
+  last.milk * 3 < previous.milk * 2 and is_due_for_projection(lactation)
+}
+
+// Whether she's projected, provided that the herd's curve has enough lactations.
+pub fn qualifies(lactation: Lactation) -> Bool {
+  claim result == (is_due_for_projection(lactation) and not has_sharp_drop(lactation))
+
+  is_due_for_projection(lactation) and not has_sharp_drop(lactation)
 }
 
 fn shapes_curve(lactation: Lactation) -> Bool {

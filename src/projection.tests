@@ -98,3 +98,14 @@ test "a lactation with too few fat numbers isn't projected, and doesn't shape th
   expect not herd_curve.can_project(milking(on([10, 30], 20, each(4, none)) + on([60], 20, none)))
   expect HerdCurve([cow_with(on([61, 122, 183, 244, 305], 20, none), 305)]).size == 0
 }
+
+test "a sharp drop is in the milk of her last two tests, blank or not, and needs no other mark" {
+  sick = on([60], 12, each(4, none))
+  expect has_sharp_drop(milking(on([10, 20, 30], 40) + sick))
+  expect has_sharp_drop(milking(on([10, 20, 30], 12) + on([40], 40, none) + sick))
+  expect not has_sharp_drop(milking(on([10, 20], 40) + on([30], 18) + sick))
+  expect not has_sharp_drop(milking(on([10, 20, 30], 40) + on([59], 12)))
+  expect not has_sharp_drop(milking(on([10, 20, 30], 40) + on([60], 0.5)))
+  expect not has_sharp_drop(milking(on([30], 40) + sick))
+  expect not has_sharp_drop(milking(sick))
+}

@@ -128,8 +128,17 @@ fn tenths(total: Fraction) -> Int { total.over(Fraction(10_000_000)).rounded() }
 
 fn is_complete(summary: Summary) -> Bool { summary.status.starts_with("complete") }
 
-fn could_be_projected(summary: Summary) -> Bool {
+fn is_far_enough(summary: Summary) -> Bool {
   summary.status == "UNFINISHED" and summary.test_days.any(day => day >= 60)
+}
+
+fn dropped_sharply(summary: Summary) -> Bool {
+  newest_first = summary.lines[0].weights.reversed()
+  is_far_enough(summary) and newest_first[0] < (newest_first[1] * 2).ceil_div(3)
+}
+
+fn could_be_projected(summary: Summary) -> Bool {
+  is_far_enough(summary) and not dropped_sharply(summary)
 }
 
 fn description(summary: Summary) -> Text {
@@ -148,12 +157,17 @@ pub fn lines(case: Case, column: Int) -> List<Text> {
   var rows = ranked_rows(ranked, column, curve), notes = List<Text>()
   for each in listed {
     if not ranked.has(each) {
-      rows.push("- {description(each)} - - - - not ranked: {each.status}")
+      status = if dropped_sharply(each) { "UNFINISHED, SHARP DROP" } else { each.status }
+      rows.push("- {description(each)} - - - - not ranked: {status}")
     }
   }
 
   if not ranked.all(is_complete) {
     notes.push("~ A forecast to day 305, from her last test and the herd's curve.")
+  }
+
+  if listed.any(dropped_sharply) {
+    notes.push("SHARP DROP: her milk fell by over a third at her last test. Wait for the next.")
   }
 
   if curve.size < 5 and listed.any(could_be_projected) {

@@ -53,6 +53,7 @@ fn unranked_row(entry: Entry) -> List<Text> {
   claim result[9].starts_with("not ranked: ")
 
   lactation = entry.lactation
+  drop = if projection.has_sharp_drop(lactation) { ", SHARP DROP" } else { "" }
   [
     "-",
     entry.name,
@@ -63,7 +64,7 @@ fn unranked_row(entry: Entry) -> List<Text> {
     "- ",
     "- ",
     "-",
-    "not ranked: {status(lactation, marks.of(lactation))}",
+    "not ranked: {status(lactation, marks.of(lactation))}{drop}",
   ]
 }
 
@@ -71,6 +72,10 @@ fn footnotes(ranking: Ranking) -> Text {
   var lines = ""
   if ranking.ranked.any(place => place.score.is_projected) {
     lines += "~ A forecast to day {cutoff_day}, from her last test and the herd's curve.\n"
+  }
+
+  if ranking.unranked.any(entry => projection.has_sharp_drop(entry.lactation)) {
+    lines += "SHARP DROP: her milk fell by over a third at her last test. Wait for the next.\n"
   }
 
   // Only the curve's size can keep a lactation that qualifies from being ranked.
