@@ -1032,3 +1032,52 @@ test "the line on sharp drops comes before those on the curve and unlisted cows"
     expect run_command("--rank protein l t").stdout.ends_with("\n\n{notes}")
   })
 }
+
+test "a calving date that's typed too late stars its own lactation too" with scenarios {
+  tests = tested("Bella", [65, 125, 185, 245, 305], "30,4,3")
+    + tested("Bella", [5, 35, 65, 95, 125, 155, 185, 215, 245, 275, 305], "30,4,3", "2025-01-01")
+  stdout = """
+    Cow    Calved      Dried off   Days  Tests  Milk kg   Fat kg   Protein kg   Status
+    Bella  2024-01-01  2024-10-31   305      5   9150.0*   366.0*       274.5*  MILK WHILE DRY
+    Bella  2025-03-01  2025-11-01   246      9   7380.0*   295.2*       221.4*  MILK WHILE DRY
+
+    * Don't judge a cow by a starred total.
+    MILK WHILE DRY  A test found milk while she was dry. A date is wrong, or a calving is missing.
+
+    """
+  stderr = """
+    t:7: left out the test of cow Bella on 2025-01-05: she was dry then
+    t:8: left out the test of cow Bella on 2025-02-04: she was dry then
+
+    """
+  with_files("Bella,2024-01-01,2024-10-31\nBella,2025-03-01,2025-11-01", tests, () => {
+    expect run_command("l t") == CommandResult { exit_code: 1, stdout, stderr }
+  })
+}
+
+test "any milk 1 to 40 days before her first calving keeps her from being ranked" with scenarios {
+  var lactations = "", tests = ""
+  for (cow, date, milk) in [
+    ("Anna", "2024-01-21", "25"),
+    ("Bess", "2024-01-20", "25"),
+    ("Cora", "2024-02-29", "0"),
+    ("Dot", "2024-02-29", "0.5"),
+  ] {
+    lactations += "{cow},2024-03-01,2024-06-08\n"
+    tests += "{cow},{date},{milk},4,3\n" + tested(cow, [10, 50, 90], calved: "2024-03-01")
+  }
+
+  stdout = """
+    Rank  Cow   Calved      Days  Tests  Milk kg   Fat kg   Protein kg   % of herd  Status
+       1  Bess  2024-03-01   100      3   2000.0     80.0         60.0         100  complete (dried off early)
+       1  Cora  2024-03-01   100      3   2000.0     80.0         60.0         100  complete (dried off early)
+       -  Anna  2024-03-01   100      3        -        -            -           -  not ranked: MILK WHILE DRY
+       -  Dot   2024-03-01   100      3        -        -            -           -  not ranked: MILK WHILE DRY
+
+    """
+  with_files(lactations, tests, () => {
+    result = run_command("--rank milk l t")
+    expect result.stdout == stdout
+    expect result.exit_code == 1 and result.stderr.lines().size == 4
+  })
+}
