@@ -1,5 +1,5 @@
 // Sorts the records into each cow's lactations, and checks them against each other.
-import time { Date }
+import time { Date, DayNumber }
 import ./lactation { Dates, Lactation, TestDay, is_in_date_order }
 import ./records { Calving, Problem, TestResult }
 

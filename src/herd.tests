@@ -1,4 +1,4 @@
-import time { DayNumber }
+import ./marks
 
 // Numbers each file's lines from 1.
 fn herd_of(
@@ -105,4 +105,23 @@ fn reason_by_hand(cow: Str, date: DayNumber, calvings: [(Str, DayNumber, DayNumb
   earlier = own.filter(calving => calving.1 <= date)
   latest = earlier.max_by(calving => calving.1) else return "it's before her first listed calving"
   if latest.2 is some(dried_off) and dried_off < date { "she was dry then" } else { none }
+}
+
+type DaysBetweenTests = Int where 1 <= it <= 40
+type DaysLate = Int where 0 <= it <= 150
+
+// She really calved on date 1000, and has been tested at least every 40 days since.
+test "a total that loses a test to a late calving date never looks complete" (
+  gaps: [DaysBetweenTests; 8],
+  days_late: DaysLate,
+  is_first_calving: Bool,
+) {
+  var dates: List<DayNumber> = [999 + gaps[0]]
+  while dates[dates.size - 1] < 1200 { dates.push(dates[dates.size - 1] + gaps[dates.size % 8]) }
+
+  var calvings: List<(Str, DayNumber, DayNumber?)> = [("A", 1000 + days_late, 1240)]
+  if not is_first_calving { calvings.push(("A", 600, 940)) }
+  (herd, _) = herd_of(calvings, dates.map(date => ("A", date)))
+  latest = herd.cows[0].lactations.last() else never
+  expect marks.of(latest).is_empty() == (latest.tests.size == dates.size)
 }

@@ -67,19 +67,31 @@ spec fn Cow.has_calvings(self, calvings: [Calving]) -> Bool {
 }
 
 spec fn Cow.has_results(self, results: [TestResult]) -> Bool {
-  every lactation in @lactations { is_drawn_from(lactation, results) }
+  every i, lactation in @lactations {
+    is_drawn_from(lactation, results)
+      and lactation.gave_milk_while_dry == any each in results {
+        each.test.milk > 0 and casts_doubt_on(@lactations, i, each.test.date)
+      }
+  }
 }
 
-// Whether it has just the tests from its milking days, and knows of any milk on its dry days.
+// Whether milk on this date is against the dates of her lactation `i`. It's in that one's dry
+// period, or else it's left out, and her next calving is that one's and 1 to 40 days later.
+spec fn casts_doubt_on(lactations: [Lactation], i: Int, date: DayNumber) -> Bool {
+  0 <= i < lactations.size
+    and (lactations[i].dates.is_dry_on(date)
+      or (1 <= lactations[i].dates.calved - date <= 40 and every j in 0..i {
+        lactations[j].dates.calved <= date and not lactations[j].dates.is_milked_on(date)
+      }))
+}
+
+// Whether it has just the tests from its milking days.
 spec fn is_drawn_from(lactation: Lactation, results: [TestResult]) -> Bool {
   every test in lactation.tests {
     any each in results { each.test == test }
   }
     and every each in results {
       lactation.tests.has(each.test) == lactation.dates.is_milked_on(each.test.date)
-    }
-    and lactation.gave_milk_while_dry == any each in results {
-      lactation.dates.is_dry_on(each.test.date) and each.test.milk > 0
     }
 }
 
