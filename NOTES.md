@@ -42,7 +42,7 @@
 - Any kind of space makes a fat or protein cell blank, but a word or a dash there is refused.
 - A cow in the lactations file can't have two tests on one date, even if they agree, or two calvings.
 - A dry-off date has to be on or after its calving date, and before the next one.
-- A test of 0 kg on a dry day is left out like any other test, but the lactation isn't marked.
+- A test of 0 kg on a dry day is left out like any other test, but no lactation is marked.
 - A column's name may be in any case, with spaces around it. Two columns of one name are refused,
   even if neither is used.
 - Rows whose cells are all blank are skipped, whatever their length, and even above the header,

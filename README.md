@@ -65,11 +65,14 @@ rounded to 0.1 kg, and are starred if the lactation has any of these marks:
 | NO DRY-OFF DATE | The same, but she has calved again. Fill in the date to finish the totals. |
 | UNTESTED | There are no tests, so no totals are shown. |
 | BARELY TESTED | Fewer than 3 tests by day 305, or over 70 days in a row without one. A gap between tests that crosses day 305 counts in full. The same limits apply to just the tests that have a fat number, and to just those that have a protein number, so too many blanks give this mark whatever `Tests` says. |
-| MILK WHILE DRY | A test found milk between dry-off and her next calving, so a date is wrong or a calving is missing. |
+| MILK WHILE DRY | A test found over 0 kg of milk between this lactation's dry-off and her next calving. Or a test that was left out did, and her next calving, even her first, is this one and is 1 to 40 days after it. So one test can mark two lactations. A date is wrong, or a calving is missing. |
 | UNLIKELY TEST | A number that shapes a total is unlikely: milk under 1 kg or over 100 kg, or fat or protein under 1% or over 15%. A blank never is. Those numbers are all of hers through day 305 and, for each line that has no number on day 305 itself, its first one after, with that test's milk. The test is still used as written, so correct it or remove its row. |
 | MAY HAVE CALVED | She has no dry-off date and no later calving, and 40 or more days without a test lie between her last test before day 305 and her first on that day or later. They could hide a dry period, so check her dates. |
 
-The last two marks have limits:
+The last three marks have limits:
+- A dry-off date typed too late can add dry days to a total, with no mark.
+- A calving date typed too late is marked only if it leaves out a test with milk in the 40 days
+  before it. None is left out if her previous lactation has no dry-off date.
 - A wrong number inside the bounds, such as 52 typed for 25, passes.
 - A dry period under 40 days can pass, and so can a missing calving before day 305. Nor is a gap
   taken for a dry period once the lactation has a dry-off date or a later calving. Two lactations
@@ -125,8 +128,8 @@ A ranking has limits:
   sick day's weights.
 - A projection supposes that she milks through day 305. A cow that has left is projected too, until
   you enter her dry-off date or she has had no record for over 120 days.
-- The limits of UNLIKELY TEST and MAY HAVE CALVED stand. A wrong total that they miss is ranked, and
-  can shape the herd's curve.
+- The limits of the marks stand. A wrong total that they miss is ranked, and can shape the herd's
+  curve.
 - Days are worked out to the nanogram, and a half is given the benefit of that doubt. So a figure
   that's a minute fraction under a half can go up too.
 

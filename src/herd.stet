@@ -176,10 +176,10 @@ fn split(calvings: [Calving], tests: [TestDay]) -> List<Lactation> {
       and lactation.dates.dried_off == calvings[i].dried_off
   }
 
-  claim every lactation in result {
+  claim every i, lactation in result {
     lactation.tests == tests.filter(test => lactation.dates.is_milked_on(test.date))
       and lactation.gave_milk_while_dry
-        == any test in tests { lactation.dates.is_dry_on(test.date) and test.milk > 0 }
+        == any test in tests { test.milk > 0 and casts_doubt_on(result, i, test.date) }
   }
 
   // A lactation never reaches past the next calving for a test, even with no dry-off date.
@@ -187,15 +187,13 @@ fn split(calvings: [Calving], tests: [TestDay]) -> List<Lactation> {
     every test in result[i - 1].tests { test.date < calvings[i].calved }
   }
 
-  List.filled_by(calvings.size, i => {
-    dates = Dates {
-      calved: calvings[i].calved,
-      dried_off: calvings[i].dried_off,
-      next_calving: calvings.get(i + 1)?.calved,
-    }
-
-    Lactation(dates, tests)
+  dates = List.filled_by(calvings.size, i => Dates {
+    calved: calvings[i].calved,
+    dried_off: calvings[i].dried_off,
+    next_calving: calvings.get(i + 1)?.calved,
   })
+
+  List.filled_by(dates.size, i => Lactation(dates[i], tests, previous: dates.get(i - 1)))
 }
 
 table Reason     | text: Str {

@@ -125,3 +125,17 @@ test "a total that loses a test to a late calving date never looks complete" (
   latest = herd.cows[0].lactations.last() else never
   expect marks.of(latest).is_empty() == (latest.tests.size == dates.size)
 }
+
+fn milk_while_dry(calvings: [(Str, DayNumber, DayNumber?)], date: DayNumber) -> List<Bool> {
+  herd_of(calvings, [("A", date)]).0.cows[0].lactations.map(each => each.gave_milk_while_dry)
+}
+
+test "only a left-out test counts against a calving, and only against her next" {
+  expect milk_while_dry([("A", 0, 50), ("A", 100, none)], each(60, 99)) == [true, true]
+  expect milk_while_dry([("A", 0, 50), ("A", 100, none)], 59) == [true, false]
+  expect milk_while_dry([("A", 0, 50), ("A", 100, none)], 100) == [false, false]
+  expect milk_while_dry([("A", 0, each(90, none)), ("A", 100, none)], 90) == [false, false]
+  expect milk_while_dry([("A", 90, 95), ("A", 100, none)], 80) == [true, false]
+  expect milk_while_dry([("A", 0, 50), ("A", 90, 95), ("A", 100, none)], 80) == [true, true, false]
+  expect milk_while_dry([("A", 100, none)], 59) == [false]
+}

@@ -76,6 +76,14 @@ pub fn Dates.is_dry_on(self, date: DayNumber) -> Bool {
   @covers(date) and not @is_milked_on(date)
 }
 
+const max_days_before_calving = 40
+
+// Whether the date is in the 40 days before this calving, and she was supposed to be dry, or not to
+// have calved at all. Milk then suggests that the calving date is too late.
+pub fn Dates.is_about_to_calve_on(self, date: DayNumber, previous: Dates?) -> Bool {
+  1 <= @calved - date <= max_days_before_calving and (previous?.is_dry_on(date) else true)
+}
+
 pub type Lactation {
   pub readonly dates: Dates,
   pub readonly tests: List<TestDay>,
@@ -92,19 +100,24 @@ pub type Lactation {
     every test in @tests { test.date < next }
   }
 
-// Picks this lactation's tests out of all of the cow's.
-pub fn Lactation.new(dates: Dates, cow_tests: [TestDay]) -> Lactation {
+// Picks this lactation's tests out of all of the cow's. `previous` is none for her first calving.
+pub fn Lactation.new(dates: Dates, cow_tests: [TestDay], previous: Dates? = none) -> Lactation {
   proved require is_in_date_order(cow_tests)
   claim result.dates == dates
   claim result.tests == cow_tests.filter(test => dates.is_milked_on(test.date))
   claim result.gave_milk_while_dry == any test in cow_tests {
-    dates.dried_off is some(last) and last < test.date and dates.covers(test.date) and test.milk > 0
+    test.milk > 0
+      and ((dates.dried_off is some(last) and last < test.date and dates.covers(test.date))
+        or dates.is_about_to_calve_on(test.date, previous))
   }
 
   Lactation {
     dates,
     tests: cow_tests.filter(test => dates.is_milked_on(test.date)),
-    gave_milk_while_dry: cow_tests.any(test => dates.is_dry_on(test.date) and test.milk > 0),
+    gave_milk_while_dry: cow_tests.any(test => {
+      test.milk > 0
+        and (dates.is_dry_on(test.date) or dates.is_about_to_calve_on(test.date, previous))
+    }),
   }
 }
 

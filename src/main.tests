@@ -825,7 +825,7 @@ test "a spoiled sample on a dry day is left out like any other test" with scenar
     Hazel  2024-01-01  2024-04-09   100      3   2000.0*    80.0*        60.0*  MILK WHILE DRY
 
     * Don't judge a cow by a starred total.
-    MILK WHILE DRY  A test found milk after dry-off. A date is wrong, or a calving is missing.
+    MILK WHILE DRY  A test found milk while she was dry. A date is wrong, or a calving is missing.
 
     """
   stderr = "t:5: left out the test of cow Hazel on 2024-04-19: she was dry then\n"

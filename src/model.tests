@@ -96,7 +96,8 @@ pub data Case {
 }
 
 pub fn Case.add_cow(edit self, name: Str, stories: [Story], first_eve: Int = 0) {
-  var eve = first_eve  // the date before she calves
+  var eve = first_eve          // the date before she calves
+  var last_stray: Int? = none  // the date of a test that was left out since her last calving
   for index, story in stories.map(as_typed) {
     days = test_days(story)
     last_milked = max((days.last() else 0) + story.days_after_last_visit, 1)
@@ -108,6 +109,8 @@ pub fn Case.add_cow(edit self, name: Str, stories: [Story], first_eve: Int = 0) 
     }
 
     has_stray = story.is_tested_while_dry and story.is_dry_off_recorded and story.dry_days > 0
+    follows_stray = last_stray is some(stray) and eve + 1 - stray <= 40
+    last_stray = if has_stray { eve + last_milked + 1 } else { none }
     if has_stray {
       @tests.push("{name},{date(eve + last_milked + 1)},50,4,3")
       @tests_left_out += 1
@@ -115,7 +118,7 @@ pub fn Case.add_cow(edit self, name: Str, stories: [Story], first_eve: Int = 0) 
 
     last_known = if story.is_dry_off_recorded { last_milked } else { days.last() else 0 }
     counted = min(last_known, 305)
-    status = status_of(story, counted, index == stories.size - 1, has_stray)
+    status = status_of(story, counted, index == stories.size - 1, has_stray or follows_stray)
     star = if status.starts_with("complete") { "" } else { "*" }
     var words: List<Text> = [name, date(eve + 1), if dried_off == "" { "-" } else { dried_off }]
     words.push(if days.is_empty() { "-" } else { "{counted}" })
@@ -145,7 +148,7 @@ fn test_days(story: Story) -> List<Int> {
   days
 }
 
-fn status_of(story: Story, counted: Int, is_latest: Bool, has_stray: Bool) -> Text {
+fn status_of(story: Story, counted: Int, is_latest: Bool, is_near_stray: Bool) -> Text {
   days = test_days(story)
   var marks = List<Text>()
   if not story.is_dry_off_recorded and counted < 305 {
@@ -158,7 +161,7 @@ fn status_of(story: Story, counted: Int, is_latest: Bool, has_stray: Bool) -> Te
     marks.push("BARELY TESTED")
   }
 
-  if has_stray { marks.push("MILK WHILE DRY") }
+  if is_near_stray { marks.push("MILK WHILE DRY") }
   if [0, 1, 2].any(column => uses_unlikely_number(story, column)) { marks.push("UNLIKELY TEST") }
   if is_latest
       and not story.is_dry_off_recorded

@@ -23,7 +23,8 @@ fn meaning(mark: Mark) -> Text {
     :untested => "There are no tests, so there are no totals."
     :barely_tested => "Fewer than {min_tests} tests, or over {max_untested_days} days without one. "
       + "The totals are rough."
-    :milk_while_dry => "A test found milk after dry-off. A date is wrong, or a calving is missing."
+    :milk_while_dry =>
+      "A test found milk while she was dry. " + "A date is wrong, or a calving is missing."
     :unlikely_test => "A test has a 0 or an unlikely number. Correct it, or remove its row."
     :may_have_calved => "A gap in her tests near day 305 could hide a dry period. Check her dates."
   }
