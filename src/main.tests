@@ -1081,3 +1081,30 @@ test "any milk 1 to 40 days before her first calving keeps her from being ranked
     expect result.exit_code == 1 and result.stderr.lines().size == 4
   })
 }
+
+test "the legend allows for spoiled samples, and says to leave them blank" with scenarios {
+  lactations = """
+    cow,calved,dried_off,note
+    Bella,2024-01-01,2024-04-09,"calf, cow, udder, feet"
+    Daisy,2024-01-01,2024-04-09,"a 2"" cut"
+
+    """
+  tests = [
+    tested("Bella", [10, 40, 100]) + tested("Bella", [70], "40,0,0"),
+    tested("Daisy", [10, 100]) + tested("Daisy", [40, 70], "20,,"),
+  ].join("")
+  stdout = """
+    Cow    Calved      Dried off   Days  Tests  Milk kg   Fat kg   Protein kg   Status
+    Bella  2024-01-01  2024-04-09   100      4   2600.0*    56.0*        42.0*  UNLIKELY TEST
+    Daisy  2024-01-01  2024-04-09   100      4   2000.0*    80.0*        60.0*  BARELY TESTED
+
+    * Don't judge a cow by a starred total.
+    BARELY TESTED  Too few tests or good samples: under 3, or over 70 days without one.
+    UNLIKELY TEST  A test has a 0 or an unlikely number. Correct it. Leave a spoiled sample blank.
+
+    """
+  with_files("", tests, () => {
+    write_file("l", lactations)
+    expect run_command("l t") == CommandResult { stdout }
+  })
+}
