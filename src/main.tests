@@ -1108,3 +1108,38 @@ test "the legend allows for spoiled samples, and says to leave them blank" with 
     expect run_command("l t") == CommandResult { stdout }
   })
 }
+
+table Sample | cells: Str {
+  good       | "4,3"
+  blank      | ","
+  zeros      | "0,0"
+}
+
+type LikelyMilk = Int where 1 <= it <= 100
+
+// She's weighed every month, so only her samples can bring a mark.
+test "a mark for spoiled samples names them, and its advice costs her no milk" (
+  months: [(LikelyMilk, Sample); 11],
+) with scenarios {
+  var tests = ""
+  for i, (milk, sample) in months {
+    tests += tested("Ann", [5 + 30 * i], "{milk},{sample.cells}")
+  }
+
+  with_files("Ann,2024-01-01,2024-10-31", tests, () => {
+    before = run_command("l t").stdout
+    for line in before.lines() {
+      if line.starts_with("BARELY TESTED") { expect line.contains("samples") }
+      if line.starts_with("UNLIKELY TEST") {
+        expect line.contains("blank") and not line.contains("remove")
+      }
+    }
+
+    write_file("t", "cow,date,milk_kg,fat_pct,protein_pct\n{tests.replace(",0,0\n", ",,\n")}")
+    after = run_command("l t").stdout
+    expect not after.contains("UNLIKELY TEST")
+    expect first_milk_figure(after) == first_milk_figure(before)
+  })
+}
+
+fn first_milk_figure(report: Str) -> Text { report.lines()[1].words().list()[5].trim_suffix("*") }
