@@ -29,7 +29,9 @@
 
 ## Other rules
 - The dry-off date is a milking day, so a cow can be tested and dried off on the same day.
-- Barely tested is under 3 tests, or over 70 days without one.
+- Barely tested is under 3 tests, or over 70 days without one. Too few fat or protein numbers give
+  the mark too, with all its effects, so a herd that never tests for protein can't be ranked, even
+  by milk.
 - A cow that left early, with that date as her dry-off, is "complete (dried off early)". With no
   date she stays UNFINISHED.
 - Cows are listed in the order that they first appear in the lactations file, and each cow's

@@ -16,7 +16,7 @@ Build it with `stet build`, which writes tmp/main, and give it your two files:
     * Don't judge a cow by a starred total.
     UNFINISHED     Not dried off yet. The totals are partial, and stop at her last test.
     UNTESTED       There are no tests, so there are no totals.
-    BARELY TESTED  Fewer than 3 tests, or over 70 days without one. The totals are rough.
+    BARELY TESTED  Too few tests or good samples: under 3, or over 70 days without one.
 
 ## The files
 Both are UTF-8 CSV with a header, commas between cells and a point in decimals. Rows and columns may
@@ -66,7 +66,7 @@ rounded to 0.1 kg, and are starred if the lactation has any of these marks:
 | UNTESTED | There are no tests, so no totals are shown. |
 | BARELY TESTED | Fewer than 3 tests by day 305, or over 70 days in a row without one. A gap between tests that crosses day 305 counts in full. The same limits apply to just the tests that have a fat number, and to just those that have a protein number, so too many blanks give this mark whatever `Tests` says. |
 | MILK WHILE DRY | A test found over 0 kg of milk between this lactation's dry-off and her next calving. Or a test that was left out did, and her next calving, even her first, is this one and is 1 to 40 days after it. So one test can mark two lactations. A date is wrong, or a calving is missing. |
-| UNLIKELY TEST | A number that shapes a total is unlikely: milk under 1 kg or over 100 kg, or fat or protein under 1% or over 15%. A blank never is. Those numbers are all of hers through day 305 and, for each line that has no number on day 305 itself, its first one after, with that test's milk. The test is still used as written, so correct it or remove its row. |
+| UNLIKELY TEST | A number that shapes a total is unlikely: milk under 1 kg or over 100 kg, or fat or protein under 1% or over 15%. A blank never is. Those numbers are all of hers through day 305 and, for each line that has no number on day 305 itself, its first one after, with that test's milk. The test is still used as written, so correct it. If its sample was spoiled, keep the row and leave fat and protein blank. |
 | MAY HAVE CALVED | She has no dry-off date and no later calving, and 40 or more days without a test lie between her last test before day 305 and her first on that day or later. They could hide a dry period, so check her dates. |
 
 The last three marks have limits:

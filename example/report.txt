@@ -8,4 +8,4 @@ Fern    2025-05-28  -              -      0        -        -            -   UNF
 * Don't judge a cow by a starred total.
 UNFINISHED     Not dried off yet. The totals are partial, and stop at her last test.
 UNTESTED       There are no tests, so there are no totals.
-BARELY TESTED  Fewer than 3 tests, or over 70 days without one. The totals are rough.
+BARELY TESTED  Too few tests or good samples: under 3, or over 70 days without one.

@@ -49,7 +49,7 @@ test "a herd's report, worked out by hand" with scenarios {
     UNFINISHED       Not dried off yet. The totals are partial, and stop at her last test.
     NO DRY-OFF DATE  She has calved again. The totals are partial, and stop at her last test.
     UNTESTED         There are no tests, so there are no totals.
-    BARELY TESTED    Fewer than 3 tests, or over 70 days without one. The totals are rough.
+    BARELY TESTED    Too few tests or good samples: under 3, or over 70 days without one.
 
     """
   with_files(sample_lactations, sample_tests, () => {
@@ -130,7 +130,7 @@ test "zeros written for a missed test star the totals" with scenarios {
     Bella  2024-01-01  2024-10-31   305      6   4900.0*   196.0*       147.0*  UNLIKELY TEST
 
     * Don't judge a cow by a starred total.
-    UNLIKELY TEST  A test has a 0 or an unlikely number. Correct it, or remove its row.
+    UNLIKELY TEST  A test has a 0 or an unlikely number. Correct it. Leave a spoiled sample blank.
 
     """
   with_files("Bella,2024-01-01,2024-10-31", tests, () => {
@@ -158,7 +158,7 @@ test "a slip in any one number stars all three totals" with scenarios {
     Fern    2024-01-01  2024-10-31   305      6   6100.0    244.0        183.0   complete
 
     * Don't judge a cow by a starred total.
-    UNLIKELY TEST  A test has a 0 or an unlikely number. Correct it, or remove its row.
+    UNLIKELY TEST  A test has a 0 or an unlikely number. Correct it. Leave a spoiled sample blank.
 
     """
   with_files(lactations, tests, () => { expect run_command("l t") == CommandResult { stdout } })
@@ -190,7 +190,7 @@ test "a number on a bound is likely, and one just past it isn't" with scenarios 
     Gem   2024-01-01  2024-03-05    65      3   1300.0*    52.0*        27.0*  UNLIKELY TEST
 
     * Don't judge a cow by a starred total.
-    UNLIKELY TEST  A test has a 0 or an unlikely number. Correct it, or remove its row.
+    UNLIKELY TEST  A test has a 0 or an unlikely number. Correct it. Leave a spoiled sample blank.
 
     """
   with_files(lactations, tests, () => { expect run_command("l t") == CommandResult { stdout } })
@@ -214,7 +214,7 @@ test "an unlikely test after day 305 matters only if it shapes the totals" with 
     Daisy   2024-01-01  2024-12-15   305      6   6100.0    244.0        183.0   complete
 
     * Don't judge a cow by a starred total.
-    UNLIKELY TEST  A test has a 0 or an unlikely number. Correct it, or remove its row.
+    UNLIKELY TEST  A test has a 0 or an unlikely number. Correct it. Leave a spoiled sample blank.
 
     """
   with_files(lactations, tests, () => { expect run_command("l t") == CommandResult { stdout } })
@@ -292,8 +292,8 @@ test "several marks are in the same order in the status and the legend" with sce
     Bella  2024-01-01  -           305      5   6100.0*   196.0*       183.0*  BARELY TESTED, UNLIKELY TEST, MAY HAVE CALVED
 
     * Don't judge a cow by a starred total.
-    BARELY TESTED    Fewer than 3 tests, or over 70 days without one. The totals are rough.
-    UNLIKELY TEST    A test has a 0 or an unlikely number. Correct it, or remove its row.
+    BARELY TESTED    Too few tests or good samples: under 3, or over 70 days without one.
+    UNLIKELY TEST    A test has a 0 or an unlikely number. Correct it. Leave a spoiled sample blank.
     MAY HAVE CALVED  A gap in her tests near day 305 could hide a dry period. Check her dates.
 
     """
@@ -805,7 +805,7 @@ test "the numbers beside a blank are checked, and 0 is a number" with scenarios 
     Gwen  2024-01-01  2024-04-09   100      4   2000.0*    56.0*        60.0*  UNLIKELY TEST
 
     * Don't judge a cow by a starred total.
-    UNLIKELY TEST  A test has a 0 or an unlikely number. Correct it, or remove its row.
+    UNLIKELY TEST  A test has a 0 or an unlikely number. Correct it. Leave a spoiled sample blank.
 
     """
   with_files("Fern,2024-01-01,2024-04-09\nGwen,2024-01-01,2024-04-09", tests, () => {
@@ -890,7 +890,7 @@ test "a total with too few numbers is never shown as complete, or ranked" with s
     Bea  2024-01-01  2024-04-09   100      4   2000.0*    80.0*        60.0*  BARELY TESTED
 
     * Don't judge a cow by a starred total.
-    BARELY TESTED  Fewer than 3 tests, or over 70 days without one. The totals are rough.
+    BARELY TESTED  Too few tests or good samples: under 3, or over 70 days without one.
 
     """
   with_files(lactations, tests, () => {

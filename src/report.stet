@@ -21,11 +21,12 @@ fn meaning(mark: Mark) -> Text {
     :unfinished => "Not dried off yet. The totals are partial, and stop at her last test."
     :no_dry_off => "She has calved again. The totals are partial, and stop at her last test."
     :untested => "There are no tests, so there are no totals."
-    :barely_tested => "Fewer than {min_tests} tests, or over {max_untested_days} days without one. "
-      + "The totals are rough."
+    :barely_tested => "Too few tests or good samples: "
+      + "under {min_tests}, or over {max_untested_days} days without one."
     :milk_while_dry =>
       "A test found milk while she was dry. " + "A date is wrong, or a calving is missing."
-    :unlikely_test => "A test has a 0 or an unlikely number. Correct it, or remove its row."
+    :unlikely_test =>
+      "A test has a 0 or an unlikely number. " + "Correct it. Leave a spoiled sample blank."
     :may_have_calved => "A gap in her tests near day 305 could hide a dry period. Check her dates."
   }
 }
