@@ -178,6 +178,8 @@ Proved, of the rows that were read:
   order. No lactation has another cow's test, or one from the date of a later calving or after it.
 - Each test is then used in exactly one lactation of its own cow, or else its line is on the list of
   those left out. Only unused tests are on that list.
+- A lactation has MILK WHILE DRY exactly when one of her tests, in its dry period or in the 40 days
+  before its calving, brings it by the table above.
 - No record has a date after today, or a dry-off before its own calving.
 
 Proved, of the report:
@@ -209,8 +211,8 @@ The proofs stop at these jobs, which are only tested:
 - Wording and layout: the headings, the marks' names, the legend, how dates are written, the `Dried
   off`, `Days` and `Tests` cells, the words after "complete", lining up the columns, and the order
   of the cows.
-- In a ranking: `% of herd`, the `Calved` cell, the words after "not ranked: ", and the lines under
-  the table.
+- In a ranking: `% of herd`, the `Calved` cell, the words after "not ranked: ", such as SHARP DROP,
+  and the lines under the table.
 - The messages: their words and order, the lines that they give for bad or contradictory rows, and
   writing them to standard error. Exit codes 2 and 3 are only tested as well.
 

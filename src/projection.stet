@@ -32,7 +32,10 @@ pub fn has_sharp_drop(lactation: Lactation) -> Bool {
 
 // Whether she's projected, provided that the herd's curve has enough lactations.
 pub fn qualifies(lactation: Lactation) -> Bool {
-  claim result == (is_due_for_projection(lactation) and not has_sharp_drop(lactation))
+  claim result
+    == (marks.of(lactation) == [:unfinished]
+      and any test in lactation.tests { test.date >= lactation.dates.calved + 59 }
+      and not has_sharp_drop(lactation))
 
   is_due_for_projection(lactation) and not has_sharp_drop(lactation)
 }
