@@ -49,3 +49,21 @@ awk -F, -v OFS=, '$2 ~ /-05-/ { $4 = ""; $5 = " " } $2 ~ /-07-/ { $5 = "" } 1' t
 cmp out spoiled_out
 "$PROGRAM" lactations.csv spoiled.csv > out
 [ "$(grep -c ' 305  *10  *9150\.0  *366\.0  *274\.5  *complete$' out)" = 100000 ]
+
+# Every odd-numbered cow is ill at her last test, and every fourth has milk before this calving.
+awk -F, -v OFS=, '$2 == "2024-03-20" && $1 % 2 == 1 { $3 = 10 } 1
+  $2 == "2024-03-20" && $1 % 4 == 0 { print $1, "2023-12-20", 30, 4, 3 }' tests.csv > doubtful.csv
+code=0
+"$PROGRAM" --rank fat lactations.csv doubtful.csv > out 2> err || code=$?
+[ "$code" = 1 ]
+[ "$(grep -c 'not ranked: UNFINISHED, SHARP DROP$' out)" = 12500 ]
+[ "$(grep -c 'not ranked: UNFINISHED, MILK WHILE DRY$' out)" = 6250 ]
+[ "$(grep -c 'PROJECTED$' out)" = 6250 ]
+
+# With a ditto mark on every test, each pair of lines is one row, and every one of those is named.
+awk 'NR == 1 { print $0 ",note"; next } { print $0 ",\"" }' tests.csv > ditto.csv
+code=0
+"$PROGRAM" lactations.csv ditto.csv > out 2> err || code=$?
+[ "$code" = 2 ]
+[ ! -s out ]
+awk -F: '/line break/ && $2 == 2 * NR { named++ } END { exit named != 537500 }' err
