@@ -1,18 +1,36 @@
 import time { DayNumber }
-import ./lactation { Dates, Kilograms }
+import ./fixtures { lactation_with, test_day, test_days }
 
-// She calves on date 1, so a date is also a day of the lactation.
+// She has a sound test on each of these days, apart from `no_milk_on`.
 fn marks_for(
   days: [DayNumber],
   dried_off: DayNumber? = none,
   next_calving: DayNumber? = none,
   no_milk_on: DayNumber? = none,
 ) -> List<Mark> {
-  tests = days.sorted().map(date => {
-    TestDay { date, milk: if date == no_milk_on { 0 } else { 20 }, fat: 4, protein: 3 }
-  })
+  tests = days.map(date => test_day(date, if date == no_milk_on { 0 } else { 20 }))
+  of(lactation_with(tests, dried_off, next_calving))
+}
 
-  of(Lactation(Dates { calved: 1, dried_off, next_calving }, tests))
+// These follow sound tests on days 50, 110, 170, 230 and 290, and she's dried off on day 400.
+fn marks_with(late: [TestDay]) -> List<Mark> {
+  of(lactation_with(test_days([50, 110, 170, 230, 290]) + late, dried_off: 400))
+}
+
+// She has a good sample on each of these days. She's weighed every 10 days as well, with fat,
+// protein or both left blank.
+fn marks_for_samples(
+  days: [DayNumber],
+  dried_off: DayNumber?,
+  last_weighed: DayNumber,
+  blanks: (Percent?, Percent?),
+) -> List<Mark> {
+  var tests = test_days(days)
+  for date in 10..=last_weighed by 10 {
+    if not days.has(date) { tests.push(test_day(date, 20, blanks.0, blanks.1)) }
+  }
+
+  of(lactation_with(tests, dried_off))
 }
 
 test "a lactation is finished by dry-off, or by a test on day 305 or later" {
@@ -92,51 +110,25 @@ test "a gap that's over before day 305 isn't taken for a dry period" {
   expect marks_for([30, 90, 150, 210, 240, 304, 305]) == []
 }
 
-fn on(date: DayNumber, milk: Kilograms, fat: Percent?, protein: Percent?) -> TestDay {
-  TestDay { date, milk, fat, protein }
-}
-
-// These follow sound tests on days 50, 110, 170, 230 and 290, and she's dried off on day 400.
-fn marks_with(late: [TestDay]) -> List<Mark> {
-  days: List<DayNumber> = [50, 110, 170, 230, 290]
-  tests = (days.map(date => on(date, 20, 4, 3)) + late).sorted_by(test => test.date)
-  of(Lactation(Dates { calved: 1, dried_off: 400, next_calving: none }, tests))
-}
-
 test "a blank isn't unlikely, but the numbers beside it can be" {
   date: DayNumber = each(300, 305, 310)
-  expect marks_with([on(date, 20, none, none)]) == []
-  expect marks_with([on(date, each(0, 200), none, none)]) == [:unlikely_test]
-  expect marks_with([on(date, 20, 0, none)]) == [:unlikely_test]
-  expect marks_with([on(date, 20, none, 0)]) == [:unlikely_test]
+  expect marks_with([test_day(date, 20, none, none)]) == []
+  expect marks_with([test_day(date, each(0, 200), none, none)]) == [:unlikely_test]
+  expect marks_with([test_day(date, 20, 0, none)]) == [:unlikely_test]
+  expect marks_with([test_day(date, 20, none, 0)]) == [:unlikely_test]
 }
 
 test "past a blank at day 305, just the numbers that its line reaches are checked" {
-  no_fat = on(each(305, 310), 20, none, 3)
-  expect marks_with([no_fat, on(340, 20, 40, 3)]) == [:unlikely_test]
-  expect marks_with([no_fat, on(340, 200, 4, 3)]) == [:unlikely_test]
-  expect marks_with([no_fat, on(340, 20, 4, 30)]) == []
-  expect marks_with([no_fat, on(320, 200, none, 30), on(340, 20, 4, 3)]) == []
-  expect marks_with([no_fat, on(320, 20, 4, 3), on(340, 200, 40, 30)]) == []
+  no_fat = test_day(each(305, 310), 20, none, 3)
+  expect marks_with([no_fat, test_day(340, 20, 40, 3)]) == [:unlikely_test]
+  expect marks_with([no_fat, test_day(340, 200, 4, 3)]) == [:unlikely_test]
+  expect marks_with([no_fat, test_day(340, 20, 4, 30)]) == []
+  expect marks_with([no_fat, test_day(320, 200, none, 30), test_day(340, 20, 4, 3)]) == []
+  expect marks_with([no_fat, test_day(320, 20, 4, 3), test_day(340, 200, 40, 30)]) == []
 
-  no_protein = on(no_fat.date, 20, 4, none)
-  expect marks_with([no_protein, on(340, 20, 4, 30)]) == [:unlikely_test]
-  expect marks_with([no_protein, on(340, 20, 40, 3)]) == []
-}
-
-// She's weighed every 10 days as well, with fat, protein or both left blank.
-fn marks_for_samples(
-  days: [DayNumber],
-  dried_off: DayNumber?,
-  last_weighed: DayNumber,
-  blanks: (Percent?, Percent?),
-) -> List<Mark> {
-  var tests = days.map(date => on(date, 20, 4, 3))
-  for date in 10..=last_weighed by 10 {
-    if not days.has(date) { tests.push(on(date, 20, blanks.0, blanks.1)) }
-  }
-
-  of(Lactation(Dates { calved: 1, dried_off, next_calving: none }, tests.sorted_by(it => it.date)))
+  no_protein = test_day(no_fat.date, 20, 4, none)
+  expect marks_with([no_protein, test_day(340, 20, 4, 30)]) == [:unlikely_test]
+  expect marks_with([no_protein, test_day(340, 20, 40, 3)]) == []
 }
 
 test "fat and protein each need three numbers, and no long gap, however often she's weighed" {
