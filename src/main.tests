@@ -1,40 +1,16 @@
-// These tests run the real main on a simulated machine, whose clock says 2027-03-01 09:00 UTC.
 import random
-import time { Date }
 import server/scenarios { CommandResult, run_command, start_command, write_file }
+import ./end_to_end/helpers {
+  five_cows, lactations_header, monthly, ranking_column, sample_lactations, sample_tests,
+  steady_cows, tested, tests_header, with_files, with_rows,
+}
 import ./model { Case, Story }
 import ./ranking_model
 
-fn with_files(lactations: Str, tests: Str, scene: fn()) {
-  lactations_file = "cow,calved,dried_off\n{lactations}"
-  tests_file = "cow,date,milk_kg,fat_pct,protein_pct\n{tests}"
-  scenarios.run(main, autostart: false, files: [("l", lactations_file), ("t", tests_file)], scene)
+// Only this file can name `main`, so the tests in end_to_end/ start it through here.
+pub fn run_on_machine(files: [(Str, [u8])], scene: fn()) {
+  scenarios.run(main, autostart: false, files: files, scene)
 }
-
-// Ann's tests are on days 45, 110, 175, 240, 300 and 310. Her milk is 300 days of 20 kg, and then
-// 19, 18, 17, 16 and 15. Her last test's fat weighs the same as the others'.
-const sample_lactations = """
-  Ann,2025-01-01,2025-11-30
-  Ann,2026-02-01,
-  Bea,2025-01-01,2025-01-30
-  Cat,2025-01-01,
-  Cat,2026-01-01,2026-10-01
-  """
-const sample_tests = """
-  Ann,2025-02-14,20,4,3
-  Ann,2025-04-20,20,4,3
-  Ann,2025-06-24,20,4,3
-  Ann,2025-08-28,20,4,3
-  Ann,2025-10-27,20,4,3
-  Ann,2025-11-06,10,8,3
-  Ann,2026-02-10,40,3.5,3
-  Bea,2025-01-10,10,5,4
-  Bea,2025-01-20,10,5,4
-  Bea,2025-01-30,10,5,4
-  Cat,2025-01-10,30,4,3
-  Cat,2025-01-20,30,4,3
-  Cat,2025-01-30,30,4,3
-  """
 
 test "a herd's report, worked out by hand" with scenarios {
   stdout = """
@@ -52,7 +28,7 @@ test "a herd's report, worked out by hand" with scenarios {
     BARELY TESTED    Too few tests or good samples: under 3, or over 70 days without one.
 
     """
-  with_files(sample_lactations, sample_tests, () => {
+  with_rows(sample_lactations, sample_tests, () => {
     expect run_command("l t") == CommandResult { stdout }
   })
 }
@@ -95,7 +71,7 @@ fn compare_with_model(ann: [Story], bea: [Story], seed: u64) {
   // One of Ann's rows has to stay first, since that's what puts her first in the report.
   rng.shuffle(edit case.lactations[..ann.size])
   rng.shuffle(edit case.lactations[min(ann.size, 1)..])
-  with_files(case.lactations.join("\n"), case.tests.join("\n"), () => {
+  with_rows(case.lactations.join("\n"), case.tests.join("\n"), () => {
     result = run_command("l t")
     (table, legend) = result.stdout.cut_text("\n\n")
     expect table.lines()[1..].map(line => line.words().list().join(" ")) == case.report
@@ -112,15 +88,9 @@ fn compare_with_model(ann: [Story], bea: [Story], seed: u64) {
 }
 
 test "a cow that's tested past day 305 has a full total before she's dried off" with scenarios {
-  with_files("Ann,2025-01-01,", sample_tests.lines()[..6].join("\n"), () => {
+  with_rows("Ann,2025-01-01,", sample_tests.lines()[..6].join("\n"), () => {
     expect run_command("l t").stdout.ends_with("182.6   complete (not dried off yet)\n")
   })
-}
-
-// Returns a row of the tests file for each of these days of a lactation.
-fn tested(cow: Str, days: [Int], numbers: Str = "20,4,3", calved: Str = "2024-01-01") -> Text {
-  day_1 = Date.parse(calved) else panic("it's a date")
-  days.map(day => "{cow},{Date.from_day_number(day_1.day_number() + day - 1)},{numbers}\n").join("")
 }
 
 test "zeros written for a missed test star the totals" with scenarios {
@@ -133,7 +103,7 @@ test "zeros written for a missed test star the totals" with scenarios {
     UNLIKELY TEST  A test has a 0 or an unlikely number. Correct it. Leave a spoiled sample blank.
 
     """
-  with_files("Bella,2024-01-01,2024-10-31", tests, () => {
+  with_rows("Bella,2024-01-01,2024-10-31", tests, () => {
     expect run_command("l t") == CommandResult { stdout }
   })
 }
@@ -161,7 +131,7 @@ test "a slip in any one number stars all three totals" with scenarios {
     UNLIKELY TEST  A test has a 0 or an unlikely number. Correct it. Leave a spoiled sample blank.
 
     """
-  with_files(lactations, tests, () => { expect run_command("l t") == CommandResult { stdout } })
+  with_rows(lactations, tests, () => { expect run_command("l t") == CommandResult { stdout } })
 }
 
 test "a number on a bound is likely, and one just past it isn't" with scenarios {
@@ -193,7 +163,7 @@ test "a number on a bound is likely, and one just past it isn't" with scenarios 
     UNLIKELY TEST  A test has a 0 or an unlikely number. Correct it. Leave a spoiled sample blank.
 
     """
-  with_files(lactations, tests, () => { expect run_command("l t") == CommandResult { stdout } })
+  with_rows(lactations, tests, () => { expect run_command("l t") == CommandResult { stdout } })
 }
 
 test "an unlikely test after day 305 matters only if it shapes the totals" with scenarios {
@@ -217,7 +187,7 @@ test "an unlikely test after day 305 matters only if it shapes the totals" with 
     UNLIKELY TEST  A test has a 0 or an unlikely number. Correct it. Leave a spoiled sample blank.
 
     """
-  with_files(lactations, tests, () => { expect run_command("l t") == CommandResult { stdout } })
+  with_rows(lactations, tests, () => { expect run_command("l t") == CommandResult { stdout } })
 }
 
 test "an unlikely test that's left out stars nothing" with scenarios {
@@ -228,7 +198,7 @@ test "an unlikely test that's left out stars nothing" with scenarios {
 
     """
   stderr = "t:7: left out the test of cow Bella on 2024-10-01: she was dry then\n"
-  with_files("Bella,2024-01-01,2024-09-11", tests, () => {
+  with_rows("Bella,2024-01-01,2024-09-11", tests, () => {
     expect run_command("l t") == CommandResult { exit_code: 1, stdout, stderr }
   })
 }
@@ -243,7 +213,7 @@ test "a gap near day 305 that could hide a dry period stars the totals" with sce
     MAY HAVE CALVED  A gap in her tests near day 305 could hide a dry period. Check her dates.
 
     """
-  with_files("Bella,2024-01-01,", tests, () => {
+  with_rows("Bella,2024-01-01,", tests, () => {
     expect run_command("l t") == CommandResult { stdout }
   })
 }
@@ -282,7 +252,7 @@ test "such a gap has 40 days or more, and no dry-off date or later calving" with
     MAY HAVE CALVED  A gap in her tests near day 305 could hide a dry period. Check her dates.
 
     """
-  with_files(lactations, tests, () => { expect run_command("l t") == CommandResult { stdout } })
+  with_rows(lactations, tests, () => { expect run_command("l t") == CommandResult { stdout } })
 }
 
 test "several marks are in the same order in the status and the legend" with scenarios {
@@ -297,13 +267,13 @@ test "several marks are in the same order in the status and the legend" with sce
     MAY HAVE CALVED  A gap in her tests near day 305 could hide a dry period. Check her dates.
 
     """
-  with_files("Bella,2024-01-01,", tests, () => {
+  with_rows("Bella,2024-01-01,", tests, () => {
     expect run_command("l t") == CommandResult { stdout }
   })
 }
 
 test "a test that's left out is named, and the totals are still printed" with scenarios {
-  with_files("Ann,2025-01-01,2025-01-10", "Ann,2025-01-05,20,4,3\nAnn,2025-01-11,90,4,3", () => {
+  with_rows("Ann,2025-01-01,2025-01-10", "Ann,2025-01-05,20,4,3\nAnn,2025-01-11,90,4,3", () => {
     result = run_command("l t")
     expect result.exit_code == 1
     expect result.stdout.contains(" 200.0*     8.0*         6.0*  BARELY TESTED, MILK WHILE DRY\n")
@@ -312,7 +282,7 @@ test "a test that's left out is named, and the totals are still printed" with sc
 }
 
 test "a name has to match exactly, apart from spaces around it" with scenarios {
-  with_files("007,2025-01-01,", " 007 ,2025-01-10,20,4,3\n7,2025-01-20,90,4,3", () => {
+  with_rows("007,2025-01-01,", " 007 ,2025-01-10,20,4,3\n7,2025-01-20,90,4,3", () => {
     result = run_command("l t")
     expect result.exit_code == 1
     expect result.stdout.contains(" 200.0* ")
@@ -325,10 +295,10 @@ test "any kind of space around a name is ignored" with scenarios {
   space = each(" ", "\t", "\u{a0}", "\u{202f}", "\u{3000}")
   lactations = sample_lactations.replace("Cat,2026", "Cat{space},2026")
   tests = sample_tests.replace("Bea", "{space}Bea")
-  with_files(sample_lactations, sample_tests, () => {
+  with_rows(sample_lactations, sample_tests, () => {
     expected = run_command("l t")
     write_file("l", "cow,{space}calved{space},dried_off\n{lactations}")
-    write_file("t", "cow,date,milk_kg,fat_pct,protein_pct\n{tests}")
+    write_file("t", tests_header + tests)
     expect run_command("l t") == expected
   })
 }
@@ -340,7 +310,7 @@ test "bad records are all listed, and no totals are printed" with scenarios {
     lactation: no totals, because of 2 problems
 
     """
-  with_files("Ann,2025-01-01,\nAnn,2025-01-01,", "Ann,2025-01-05,-20,4,3", () => {
+  with_rows("Ann,2025-01-01,\nAnn,2025-01-01,", "Ann,2025-01-05,-20,4,3", () => {
     expect run_command("l t") == CommandResult { exit_code: 2, stderr }
   })
 }
@@ -351,13 +321,13 @@ test "one bad row in either file stops the report" with scenarios {
     ("", "\nAnn,2025-03-01,-20,4,3", "t:15: milk_kg: must be 0 to 1000"),
   )
   stderr = "{problem}\nlactation: no totals, because of 1 problem\n"
-  with_files(sample_lactations + calving, sample_tests + test, () => {
+  with_rows(sample_lactations + calving, sample_tests + test, () => {
     expect run_command("l t") == CommandResult { exit_code: 2, stderr }
   })
 }
 
 test "today is the local date" with scenarios {
-  with_files("Ann,2027-03-01,", "", () => {
+  with_rows("Ann,2027-03-01,", "", () => {
     expect run_command("l t").exit_code == 0
     expect run_command("TZ=HST10 l t").stderr
       .starts_with("l:2: calved: 2027-03-01 is in the future")
@@ -365,7 +335,7 @@ test "today is the local date" with scenarios {
 }
 
 test "a missing file or operand" with scenarios {
-  with_files("", "", () => {
+  with_rows("", "", () => {
     expect run_command("l x")
       == CommandResult { exit_code: 2, stderr: "lactation: \"x\": no such file or folder\n" }
     expect run_command("l").exit_code == 2
@@ -373,7 +343,7 @@ test "a missing file or operand" with scenarios {
 }
 
 test "a reader that goes away ends the tool with 141" with scenarios {
-  with_files("", "", () => {
+  with_rows("", "", () => {
     process = start_command("l t")
     process.close_output()
     expect process.wait_for_exit(1m) == 141
@@ -396,17 +366,10 @@ test "each column gives its own order, and a marked latest lactation isn't ranke
   ].join("")
   (column, cows) =
     each(("milk", "Bea Dot Cleo Ada"), ("fat", "Cleo Dot Bea Ada"), ("protein", "Dot Bea Cleo Ada"))
-  with_files(lactations, tests, () => {
+  with_rows(lactations, tests, () => {
     expect ranking_column("--rank {column} l t", 0) == "1 2 3 -"
     expect ranking_column("--rank {column} l t", 1) == cows
   })
-}
-
-// Runs the command, and returns the ranking's cells in one column, with spaces between them.
-fn ranking_column(arguments: Str, column: Size) -> Text {
-  stdout = run_command(arguments).stdout
-  (table, _) = stdout.cut_text("\n\n")
-  table.lines()[1..].map(line => copy line.words().list()[column]).join(" ")
 }
 
 test "equal printed figures share a rank, and keep the report's order" with scenarios {
@@ -418,7 +381,7 @@ test "equal printed figures share a rank, and keep the report's order" with scen
     tests += tested(cow, [1, 5, 10], "{milk},4,3")
   }
 
-  with_files(lactations, tests, () => {
+  with_rows(lactations, tests, () => {
     expect ranking_column("--rank milk l t", 0) == "1 2 2 4"
     expect ranking_column("--rank milk l t", 1) == "Dot Ada Cleo Bea"
   })
@@ -427,7 +390,7 @@ test "equal printed figures share a rank, and keep the report's order" with scen
 test "a ranking has the report's messages and exit codes" with scenarios {
   (extra_test, exit_code) =
     each(("", 0), ("\nEve,2025-03-01,20,4,3", 1), ("\nAnn,2025-03-01,-20,4,3", 2))
-  with_files(sample_lactations, sample_tests + extra_test, () => {
+  with_rows(sample_lactations, sample_tests + extra_test, () => {
     result = run_command("--rank fat l t")
     expect result.exit_code == exit_code
     expect result.stderr == run_command("l t").stderr
@@ -436,7 +399,7 @@ test "a ranking has the report's messages and exit codes" with scenarios {
 }
 
 test "only milk, fat and protein can be ranked" with scenarios {
-  with_files("Bella,2024-01-01,2024-10-31", tested("Bella", [1, 61, 122, 183, 244, 305]), () => {
+  with_rows("Bella,2024-01-01,2024-10-31", tested("Bella", [1, 61, 122, 183, 244, 305]), () => {
     result = run_command(each("--rank cream l t", "--rank Milk l t", "--rank l t", "l t --rank"))
     expect result.exit_code == 2 and result.stdout == ""
   })
@@ -448,7 +411,7 @@ test "a percentage that's exactly on a half goes up" with scenarios {
     tested("Ada", [1], "8,4,3") + tested("Ada", [4], "9,4,3") + tested("Ada", [7], "10,4,3"),
     tested("Bea", [1, 4, 7], "7,4,3"),
   ].join("")
-  with_files("Ada,2024-01-01,2024-01-07\nBea,2024-01-01,2024-01-07", tests, () => {
+  with_rows("Ada,2024-01-01,2024-01-07\nBea,2024-01-01,2024-01-07", tests, () => {
     expect ranking_column("--rank {each("milk", "fat", "protein")} l t", 8) == "113 88"
   })
 }
@@ -456,7 +419,7 @@ test "a percentage that's exactly on a half goes up" with scenarios {
 test "percentages come from the unrounded totals" with scenarios {
   // Their fat is 0.12 kg and 0.06 kg, which are both printed as 0.1.
   tests = tested("Ada", [1, 2, 3], "1,4,3") + tested("Bea", [1, 2, 3], "1,2,3")
-  with_files("Ada,2024-01-01,2024-01-03\nBea,2024-01-01,2024-01-03", tests, () => {
+  with_rows("Ada,2024-01-01,2024-01-03\nBea,2024-01-01,2024-01-03", tests, () => {
     expect ranking_column("--rank fat l t", 0) == "1 1"
     expect ranking_column("--rank fat l t", 8) == "133 67"
   })
@@ -469,7 +432,7 @@ test "with no tests, every cow is listed and none is ranked" with scenarios {
        -  Vera  2024-01-01     -      0        -        -            -           -  not ranked: UNFINISHED, UNTESTED
 
     """
-  with_files("Una,2020-01-01,2020-10-31\nVera,2024-01-01,", "", () => {
+  with_rows("Una,2020-01-01,2020-10-31\nVera,2024-01-01,", "", () => {
     expect run_command("--rank fat l t") == CommandResult { stdout }
   })
 }
@@ -497,7 +460,7 @@ test "a cow is listed for 120 days after a calving, a dry-off or any test" with 
 
     """
   stderr = "t:11: left out the test of cow Rose on 2024-10-31: she was dry then\n"
-  with_files(lactations, tests, () => {
+  with_rows(lactations, tests, () => {
     expect run_command("--rank milk l t") == CommandResult { exit_code: 1, stdout, stderr }
   })
 }
@@ -505,7 +468,7 @@ test "a cow is listed for 120 days after a calving, a dry-off or any test" with 
 test "a test that's left out can be the newest, and can keep its cow listed" with scenarios {
   lactations = "Ada,2024-01-01,2024-01-10\nBea,2024-01-01,2024-01-10"
   tests = tested("Stranger", [221]) + tested("Ada", [100], "0,0,0") + tested("Bea", [101], "0,0,0")
-  with_files(lactations, tests, () => { expect ranking_column("--rank milk l t", 1) == "Bea" })
+  with_rows(lactations, tests, () => { expect ranking_column("--rank milk l t", 1) == "Bea" })
 }
 
 test "a ranking may have no rows" with scenarios {
@@ -515,7 +478,7 @@ test "a ranking may have no rows" with scenarios {
     Cows not listed, with no record for over 120 days: 1.
 
     """
-  with_files("Ada,2024-01-01,", tested("Stranger", [122]), () => {
+  with_rows("Ada,2024-01-01,", tested("Stranger", [122]), () => {
     expect run_command("--rank milk l t").stdout == stdout
   })
 }
@@ -573,30 +536,28 @@ test "cows that are still milking are projected, and ranked with the others" wit
     ~ A forecast to day 305, from her last test and the herd's curve.
 
     """
-  with_files(lactations, tests.replace(" ", "\n"), () => {
+  with_rows(lactations, tests.replace(" ", "\n"), () => {
     expect run_command("--rank milk l t") == CommandResult { stdout: by_milk }
     expect run_command("--rank fat l t") == CommandResult { stdout: by_fat }
   })
 }
 
 test "cows that aren't listed still shape the curve, and day 60 is soon enough" with scenarios {
-  var lactations = "", tests = ""
-  for cow in ["A", "B", "C", "D", "E"] {
-    lactations += "{cow},2022-01-01,2022-11-01\n"
-    tests += tested(cow, [1, 61, 122], "30,4,3", "2022-01-01")
-    tests += tested(cow, [183, 244, 305], "15,4,3", "2022-01-01")
-  }
+  var herd = five_cows("2022-01-01", cow => {
+    tested(cow, [1, 61, 122], "30,4,3", "2022-01-01")
+      + tested(cow, [183, 244, 305], "15,4,3", "2022-01-01")
+  })
 
-  lactations += "Iris,2024-01-01,\nHazel,2024-01-01,\n"
-  tests += tested("Iris", [10, 35, 59]) + tested("Hazel", [10, 35, 60])
+  herd.lactations += "Iris,2024-01-01,\nHazel,2024-01-01,\n"
+  herd.tests += tested("Iris", [10, 35, 59]) + tested("Hazel", [10, 35, 60])
   for (cow, dried_off) in [
     ("Kate", "2023-12-15"),
     ("Jade", "2023-12-15"),
     ("Lily", "2024-01-05"),
     ("May", "2023-11-16"),
   ] {
-    lactations += "{cow},2023-05-01,{dried_off}\n"
-    tests += tested(cow, [1, 61, 122, 183], calved: "2023-05-01")
+    herd.lactations += "{cow},2023-05-01,{dried_off}\n"
+    herd.tests += tested(cow, [1, 61, 122, 183], calved: "2023-05-01")
   }
 
   stdout = """
@@ -612,22 +573,18 @@ test "cows that aren't listed still shape the curve, and day 60 is soon enough" 
     Cows not listed, with no record for over 120 days: 5.
 
     """
-  with_files(lactations, tests, () => {
+  with_rows(herd.lactations, herd.tests, () => {
     expect run_command("--rank milk l t") == CommandResult { stdout }
   })
 }
 
 test "a curve of 4 lactations projects nobody, and the ranking says so" with scenarios {
-  var lactations = "", tests = ""
-  for (cow, milk) in [("A", 20), ("B", 21), ("C", 22), ("D", 24)] {
-    lactations += "{cow},2024-01-01,2024-10-31\n"
-    tests += tested(cow, [1, 61, 122, 183, 244, 305], "{milk},4,3")
-  }
-
-  lactations += "Early,2024-01-01,2024-10-30\nTypo,2024-01-01,2024-10-31\nNell,2024-07-01,"
-  tests += tested("Early", [1, 61, 122, 183, 244], "25,4,3")
-  tests += tested("Typo", [1, 61, 183, 244, 305]) + tested("Typo", [122], "200,4,3")
-  tests += tested("Nell", [3, 63, 123], "30,4,3", "2024-07-01")
+  cows = [("A", 20), ("B", 21), ("C", 22), ("D", 24)]
+  var herd = steady_cows("2024-01-01", [1, 61, 122, 183, 244, 305], cows)
+  herd.lactations += "Early,2024-01-01,2024-10-30\nTypo,2024-01-01,2024-10-31\nNell,2024-07-01,"
+  herd.tests += tested("Early", [1, 61, 122, 183, 244], "25,4,3")
+  herd.tests += tested("Typo", [1, 61, 183, 244, 305]) + tested("Typo", [122], "200,4,3")
+  herd.tests += tested("Nell", [3, 63, 123], "30,4,3", "2024-07-01")
   stdout = """
     Rank  Cow    Calved      Days  Tests  Milk kg   Fat kg   Protein kg   % of herd  Status
        1  Early  2024-01-01   304      5   7600.0    304.0        228.0         111  complete (dried off early)
@@ -641,20 +598,19 @@ test "a curve of 4 lactations projects nobody, and the ranking says so" with sce
     Too few complete 305-day lactations to project from: 4 of 5.
 
     """
-  with_files(lactations, tests, () => {
+  with_rows(herd.lactations, herd.tests, () => {
     expect run_command("--rank protein l t") == CommandResult { stdout }
   })
 }
 
 test "earlier lactations shape the curve, and any other mark stops a projection" with scenarios {
-  var lactations = "", tests = ""
-  for cow in ["A", "B", "C", "D", "E"] {
-    lactations += "{cow},2023-01-01,2023-11-01\n{cow},2024-01-01,\n"
-    tests += tested(cow, [1, 61, 122, 183, 244, 305], calved: "2023-01-01")
-  }
+  var herd = five_cows("2023-01-01", cow => {
+    tested(cow, [1, 61, 122, 183, 244, 305], calved: "2023-01-01")
+  })
 
-  lactations += "Opal,2023-05-01,"
-  tests += [
+  herd.lactations += "A,2024-01-01,\nB,2024-01-01,\nC,2024-01-01,\nD,2024-01-01,\nE,2024-01-01,\n"
+  herd.lactations += "Opal,2023-05-01,"
+  herd.tests += [
     tested("A", [10, 40, 70], "30,4,3"),
     tested("B", [10, 70], "30,4,3") + tested("B", [40], "0,4,3"),
     tested("C", [10, 70], "30,4,3"),
@@ -673,24 +629,23 @@ test "earlier lactations shape the curve, and any other mark stops a projection"
     ~ A forecast to day 305, from her last test and the herd's curve.
 
     """
-  with_files(lactations, tests, () => {
+  with_rows(herd.lactations, herd.tests, () => {
     expect run_command("--rank milk l t") == CommandResult { stdout }
   })
 }
 
 test "a projection that's exactly halfway between two figures goes up" with scenarios {
-  var lactations = "Ada,2024-01-01,\n", tests = tested("Ada", [20, 40, 60], "30.05,4,3")
-
   // These cows give 20 2/3 kg on day 60, which nanograms can't hold, and exactly 249 times as much
   // on all the days after it. So Ada gets 309 times 30.05 kg, which is 9,285.45.
-  for cow in ["A", "B", "C", "D", "E"] {
-    lactations += "{cow},2023-01-01,2023-11-01\n"
-    tests += tested(cow, [58], "20,4,3", "2023-01-01")
-    tests += tested(cow, [61, 122, 183, 244, 304], "21,4,3", "2023-01-01")
-    tests += tested(cow, [305], "22,4,3", "2023-01-01")
-  }
+  var herd = five_cows("2023-01-01", cow => {
+    tested(cow, [58], "20,4,3", "2023-01-01")
+      + tested(cow, [61, 122, 183, 244, 304], "21,4,3", "2023-01-01")
+      + tested(cow, [305], "22,4,3", "2023-01-01")
+  })
 
-  with_files(lactations, tests, () => {
+  herd.lactations += "Ada,2024-01-01,"
+  herd.tests += tested("Ada", [20, 40, 60], "30.05,4,3")
+  with_rows(herd.lactations, herd.tests, () => {
     expect run_command("--rank milk l t").stdout.contains(" 9285.5~ ")
   })
 }
@@ -705,7 +660,7 @@ test "the ranking matches the model with spoiled samples" (seed: u64, column: Co
 }
 
 fn compare_ranking_with_model(case: Case, column: Component) {
-  with_files(case.lactations.join("\n"), case.tests.join("\n"), () => {
+  with_rows(case.lactations.join("\n"), case.tests.join("\n"), () => {
     lines = run_command("--rank {column.name} l t").stdout
       .lines()[1..]
       .map(line => line.words().list().join(" "))
@@ -725,7 +680,7 @@ test "the fat and protein lines pass over a spoiled sample, whose milk is used" 
     Bella  2024-01-01  2024-04-09   100      4   2845.0     83.7         71.9   complete (dried off early)
 
     """
-  with_files("Bella,2024-01-01,2024-04-09", tests, () => {
+  with_rows("Bella,2024-01-01,2024-04-09", tests, () => {
     expect run_command("l t") == CommandResult { stdout }
   })
 }
@@ -743,7 +698,7 @@ test "the fat and protein lines are level outside their own first and last numbe
     Clover  2024-01-01  2024-05-09   130      5   3045.0    149.7        105.0   complete (dried off early)
 
     """
-  with_files("Clover,2024-01-01,2024-05-09", tests, () => {
+  with_rows("Clover,2024-01-01,2024-05-09", tests, () => {
     expect run_command("l t") == CommandResult { stdout }
   })
 }
@@ -763,7 +718,7 @@ test "a spoiled last test still counts in an unfinished lactation's days" with s
     UNFINISHED  Not dried off yet. The totals are partial, and stop at her last test.
 
     """
-  with_files("Daisy,2024-01-01,", tests, () => {
+  with_rows("Daisy,2024-01-01,", tests, () => {
     expect run_command("l t") == CommandResult { stdout }
   })
 }
@@ -783,7 +738,7 @@ test "the fat line passes over a blank after day 305" with scenarios {
     Elsa  2023-06-01  2024-05-25   305      5   6076.0    243.4        182.3   complete
 
     """
-  with_files("Elsa,2023-06-01,2024-05-25", tests, () => {
+  with_rows("Elsa,2023-06-01,2024-05-25", tests, () => {
     expect run_command("l t") == CommandResult { stdout }
   })
 }
@@ -808,7 +763,7 @@ test "the numbers beside a blank are checked, and 0 is a number" with scenarios 
     UNLIKELY TEST  A test has a 0 or an unlikely number. Correct it. Leave a spoiled sample blank.
 
     """
-  with_files("Fern,2024-01-01,2024-04-09\nGwen,2024-01-01,2024-04-09", tests, () => {
+  with_rows("Fern,2024-01-01,2024-04-09\nGwen,2024-01-01,2024-04-09", tests, () => {
     expect run_command("l t") == CommandResult { stdout }
   })
 }
@@ -829,7 +784,7 @@ test "a spoiled sample on a dry day is left out like any other test" with scenar
 
     """
   stderr = "t:5: left out the test of cow Hazel on 2024-04-19: she was dry then\n"
-  with_files("Hazel,2024-01-01,2024-04-09", tests, () => {
+  with_rows("Hazel,2024-01-01,2024-04-09", tests, () => {
     expect run_command("l t") == CommandResult { exit_code: 1, stdout, stderr }
   })
 }
@@ -846,22 +801,21 @@ test "a blank milk weight is refused" with scenarios {
     lactation: no totals, because of 1 problem
 
     """
-  with_files("Iris,2024-01-01,2024-04-09", tests, () => {
+  with_rows("Iris,2024-01-01,2024-04-09", tests, () => {
     expect run_command("l t") == CommandResult { exit_code: 2, stderr }
   })
 }
 
 test "a cow whose last test has a blank is projected" with scenarios {
-  var lactations = "", tests = ""
-  for cow in ["A", "B", "C", "D", "E"] {
-    lactations += "{cow},2024-01-01,2024-10-31\n"
-    tests += tested(cow, [40, 100, 160, 205], "30,4,3")
-    tests += tested(cow, [130], if cow == "A" { "30,," } else { "30,4,3" })
-    tests += tested(cow, [255], "20,4,3") + tested(cow, [305], "10,4,3")
-  }
+  var herd = five_cows("2024-01-01", cow => {
+    tested(cow, [40, 100, 160, 205], "30,4,3")
+      + tested(cow, [130], if cow == "A" { "30,," } else { "30,4,3" })
+      + tested(cow, [255], "20,4,3")
+      + tested(cow, [305], "10,4,3")
+  })
 
-  lactations += "Juno,2024-07-24,"
-  tests += tested("Juno", [10, 40, 70], "40,4,3", "2024-07-24") + "Juno,2024-10-31,36,,3"
+  herd.lactations += "Juno,2024-07-24,"
+  herd.tests += tested("Juno", [10, 40, 70], "40,4,3", "2024-07-24") + "Juno,2024-10-31,36,,3"
   stdout = """
     Rank  Cow   Calved      Days  Tests  Milk kg   Fat kg   Protein kg   % of herd  Status
        1  Juno  2024-07-24   100      4  10106.0~   434.1~       303.2~        126  PROJECTED
@@ -874,7 +828,7 @@ test "a cow whose last test has a blank is projected" with scenarios {
     ~ A forecast to day 305, from her last test and the herd's curve.
 
     """
-  with_files(lactations, tests, () => {
+  with_rows(herd.lactations, herd.tests, () => {
     expect run_command("--rank fat l t") == CommandResult { stdout }
   })
 }
@@ -893,7 +847,7 @@ test "a total with too few numbers is never shown as complete, or ranked" with s
     BARELY TESTED  Too few tests or good samples: under 3, or over 70 days without one.
 
     """
-  with_files(lactations, tests, () => {
+  with_rows(lactations, tests, () => {
     expect run_command("l t") == CommandResult { stdout: report }
     expect ranking_column("--rank {each("milk", "fat", "protein")} l t", 0) == "- -"
   })
@@ -920,8 +874,7 @@ test "ditto marks are refused, however the rows between them are written" with s
     """
   tests_file = each(with_times, with_short_row)
   stderr = "t:3: {line_break_refusal}\nlactation: no totals, because of 1 problem\n"
-  with_files("B,2024-01-01,2024-04-09", "", () => {
-    write_file("t", tests_file)
+  with_files(lactations_header + "B,2024-01-01,2024-04-09", tests_file, () => {
     expect run_command("l t") == CommandResult { exit_code: 2, stderr }
   })
 }
@@ -929,8 +882,8 @@ test "ditto marks are refused, however the rows between them are written" with s
 test "a note of two lines is refused for its line break, whatever it says" with scenarios {
   note = "\"Vet checked:\n{each("calf, cow, udder, feet", "all well")}\""
   stderr = "l:2: {line_break_refusal}\nlactation: no totals, because of 1 problem\n"
-  with_files("", tested("B", [10, 40, 70, 100]), () => {
-    write_file("l", "cow,calved,dried_off,note\nB,2024-01-01,2024-04-09,{note}\n")
+  lactations_file = "cow,calved,dried_off,note\nB,2024-01-01,2024-04-09,{note}\n"
+  with_files(lactations_file, tests_header + tested("B", [10, 40, 70, 100]), () => {
     expect run_command("l t") == CommandResult { exit_code: 2, stderr }
   })
 }
@@ -943,7 +896,7 @@ test "line breaks are listed among the other bad rows, in order of line" with sc
     lactation: no totals, because of 3 problems
 
     """
-  with_files("", "B,2024-01-10,-1,4,3\n\"B\n\",2024-01-11,20,4,3\n,2024-01-12,20,4,3", () => {
+  with_rows("", "B,2024-01-10,-1,4,3\n\"B\n\",2024-01-11,20,4,3\n,2024-01-12,20,4,3", () => {
     expect run_command("l t") == CommandResult { exit_code: 2, stderr }
   })
 }
@@ -951,24 +904,15 @@ test "line breaks are listed among the other bad rows, in order of line" with sc
 const sharp_drop_note =
   "SHARP DROP: her milk fell by over a third at her last test. Wait for the next."
 
-// Returns the tests of a cow that calved on 2024-07-29, with this milk on days 5, 35, 65 and 95.
-fn monthly(cow: Str, milk: [Str]) -> Text {
-  List.filled_by(4, i => tested(cow, [5 + 30 * i], "{milk[i]},4,3", "2024-07-29")).join("")
-}
-
 test "a cow whose milk fell by over a third at her last test isn't projected" with scenarios {
-  var lactations = "", tests = ""
-  for (cow, milk) in [("Anna", 20), ("Bess", 22), ("Cora", 24), ("Dot", 26), ("Eve", 28)] {
-    lactations += "{cow},2024-01-01,2024-10-31\n"
-    tests += tested(cow, [65, 125, 185, 245, 305], "{milk},4,3")
-  }
-
-  lactations += "Fern,2024-07-29,\nGwen,2024-07-29,\nHazel,2024-07-29,\nIris,2024-07-29,"
-  tests += [
-    monthly("Fern", ["40", "40", "40", "12"]),
-    monthly("Gwen", ["30", "30", "30", "20"]),
-    monthly("Hazel", ["30", "30", "30", "19.999"]),
-    monthly("Iris", ["40", "40", "12", "40"]),
+  cows = [("Anna", 20), ("Bess", 22), ("Cora", 24), ("Dot", 26), ("Eve", 28)]
+  var herd = steady_cows("2024-01-01", [65, 125, 185, 245, 305], cows)
+  herd.lactations += "Fern,2024-07-29,\nGwen,2024-07-29,\nHazel,2024-07-29,\nIris,2024-07-29,"
+  herd.tests += [
+    monthly("Fern", "2024-07-29", ["40", "40", "40", "12"]),
+    monthly("Gwen", "2024-07-29", ["30", "30", "30", "20"]),
+    monthly("Hazel", "2024-07-29", ["30", "30", "30", "19.999"]),
+    monthly("Iris", "2024-07-29", ["40", "40", "12", "40"]),
   ].join("")
   stdout = """
     Rank  Cow    Calved      Days  Tests  Milk kg   Fat kg   Protein kg   % of herd  Status
@@ -986,7 +930,7 @@ test "a cow whose milk fell by over a third at her last test isn't projected" wi
     {sharp_drop_note}
 
     """
-  with_files(lactations, tests, () => {
+  with_rows(herd.lactations, herd.tests, () => {
     expect run_command("--rank fat l t") == CommandResult { stdout }
     expect not run_command("l t").stdout.contains("SHARP DROP")
   })
@@ -1001,9 +945,9 @@ test "a sharp drop is named whatever the curve's size, if she'd otherwise qualif
     """
   tests = [
     tested("Anna", [65, 125, 185, 245, 305]),
-    monthly("Joy", ["40", "40", "40", "12"]),
+    monthly("Joy", "2024-07-29", ["40", "40", "40", "12"]),
     tested("Kay", [5, 20], "40,4,3", "2024-09-27") + "Kay,2024-10-31,12,4,3\n",
-    monthly("Fern", ["40", "40", "40", "12"]),
+    monthly("Fern", "2024-07-29", ["40", "40", "40", "12"]),
   ].join("")
   stdout = """
     Rank  Cow   Calved      Days  Tests  Milk kg   Fat kg   Protein kg   % of herd  Status
@@ -1015,20 +959,21 @@ test "a sharp drop is named whatever the curve's size, if she'd otherwise qualif
     {sharp_drop_note}
 
     """
-  with_files(lactations, tests, () => {
+  with_rows(lactations, tests, () => {
     expect run_command("--rank milk l t") == CommandResult { stdout }
   })
 }
 
 test "the line on sharp drops comes before those on the curve and unlisted cows" with scenarios {
-  tests = monthly("Fern", ["40", "40", "40", "12"]) + monthly("Gwen", ["30", "30", "30", "20"])
+  tests = monthly("Fern", "2024-07-29", ["40", "40", "40", "12"])
+    + monthly("Gwen", "2024-07-29", ["30", "30", "30", "20"])
   notes = """
     {sharp_drop_note}
     Too few complete 305-day lactations to project from: 0 of 5.
     Cows not listed, with no record for over 120 days: 1.
 
     """
-  with_files("Fern,2024-07-29,\nGwen,2024-07-29,\nUna,2020-01-01,", tests, () => {
+  with_rows("Fern,2024-07-29,\nGwen,2024-07-29,\nUna,2020-01-01,", tests, () => {
     expect run_command("--rank protein l t").stdout.ends_with("\n\n{notes}")
   })
 }
@@ -1050,7 +995,7 @@ test "a calving date that's typed too late stars its own lactation too" with sce
     t:8: left out the test of cow Bella on 2025-02-04: she was dry then
 
     """
-  with_files("Bella,2024-01-01,2024-10-31\nBella,2025-03-01,2025-11-01", tests, () => {
+  with_rows("Bella,2024-01-01,2024-10-31\nBella,2025-03-01,2025-11-01", tests, () => {
     expect run_command("l t") == CommandResult { exit_code: 1, stdout, stderr }
   })
 }
@@ -1075,7 +1020,7 @@ test "any milk 1 to 40 days before her first calving keeps her from being ranked
        -  Dot   2024-03-01   100      3        -        -            -           -  not ranked: MILK WHILE DRY
 
     """
-  with_files(lactations, tests, () => {
+  with_rows(lactations, tests, () => {
     result = run_command("--rank milk l t")
     expect result.stdout == stdout
     expect result.exit_code == 1 and result.stderr.lines().size == 4
@@ -1083,7 +1028,7 @@ test "any milk 1 to 40 days before her first calving keeps her from being ranked
 }
 
 test "the legend allows for spoiled samples, and says to leave them blank" with scenarios {
-  lactations = """
+  lactations_file = """
     cow,calved,dried_off,note
     Bella,2024-01-01,2024-04-09,"calf, cow, udder, feet"
     Daisy,2024-01-01,2024-04-09,"a 2"" cut"
@@ -1103,8 +1048,7 @@ test "the legend allows for spoiled samples, and says to leave them blank" with 
     UNLIKELY TEST  A test has a 0 or an unlikely number. Correct it. Leave a spoiled sample blank.
 
     """
-  with_files("", tests, () => {
-    write_file("l", lactations)
+  with_files(lactations_file, tests_header + tests, () => {
     expect run_command("l t") == CommandResult { stdout }
   })
 }
@@ -1126,7 +1070,7 @@ test "a mark for spoiled samples names them, and its advice costs her no milk" (
     tests += tested("Ann", [5 + 30 * i], "{milk},{sample.cells}")
   }
 
-  with_files("Ann,2024-01-01,2024-10-31", tests, () => {
+  with_rows("Ann,2024-01-01,2024-10-31", tests, () => {
     before = run_command("l t").stdout
     for line in before.lines() {
       if line.starts_with("BARELY TESTED") { expect line.contains("samples") }
@@ -1135,7 +1079,7 @@ test "a mark for spoiled samples names them, and its advice costs her no milk" (
       }
     }
 
-    write_file("t", "cow,date,milk_kg,fat_pct,protein_pct\n{tests.replace(",0,0\n", ",,\n")}")
+    write_file("t", tests_header + tests.replace(",0,0\n", ",,\n"))
     after = run_command("l t").stdout
     expect not after.contains("UNLIKELY TEST")
     expect first_milk_figure(after) == first_milk_figure(before)
