@@ -1,39 +1,12 @@
 import server/scenarios { CommandResult, run_command, start_command, write_file }
 import ./end_to_end/helpers {
-  five_cows, lactations_header, monthly, ranking_column, sample_lactations, sample_tests,
-  steady_cows, tested, tests_header, with_files, with_rows,
+  five_cows, monthly, ranking_column, sample_lactations, sample_tests, steady_cows, tested,
+  tests_header, with_files, with_rows,
 }
 
 // Only this file can name `main`, so the tests in end_to_end/ start it through here.
 pub fn run_on_machine(files: [(Str, [u8])], scene: fn()) {
   scenarios.run(main, autostart: false, files: files, scene)
-}
-
-test "a herd's report, worked out by hand" with scenarios {
-  stdout = """
-    Cow  Calved      Dried off   Days  Tests  Milk kg   Fat kg   Protein kg   Status
-    Ann  2025-01-01  2025-11-30   305      5   6085.0    244.0        182.6   complete
-    Ann  2026-02-01  -             10      1    400.0*    14.0*        12.0*  UNFINISHED, BARELY TESTED
-    Bea  2025-01-01  2025-01-30    30      3    300.0     15.0         12.0   complete (dried off early)
-    Cat  2025-01-01  -             30      3    900.0*    36.0*        27.0*  NO DRY-OFF DATE
-    Cat  2026-01-01  2026-10-01     -      0        -        -            -   UNTESTED
-
-    * Don't judge a cow by a starred total.
-    UNFINISHED       Not dried off yet. The totals are partial, and stop at her last test.
-    NO DRY-OFF DATE  She has calved again. The totals are partial, and stop at her last test.
-    UNTESTED         There are no tests, so there are no totals.
-    BARELY TESTED    Too few tests or good samples: under 3, or over 70 days without one.
-
-    """
-  with_rows(sample_lactations, sample_tests, () => {
-    expect run_command("l t") == CommandResult { stdout }
-  })
-}
-
-test "a cow that's tested past day 305 has a full total before she's dried off" with scenarios {
-  with_rows("Ann,2025-01-01,", sample_tests.lines()[..6].join("\n"), () => {
-    expect run_command("l t").stdout.ends_with("182.6   complete (not dried off yet)\n")
-  })
 }
 
 test "zeros written for a missed test star the totals" with scenarios {
@@ -212,60 +185,6 @@ test "several marks are in the same order in the status and the legend" with sce
     """
   with_rows("Bella,2024-01-01,", tests, () => {
     expect run_command("l t") == CommandResult { stdout }
-  })
-}
-
-test "a test that's left out is named, and the totals are still printed" with scenarios {
-  with_rows("Ann,2025-01-01,2025-01-10", "Ann,2025-01-05,20,4,3\nAnn,2025-01-11,90,4,3", () => {
-    result = run_command("l t")
-    expect result.exit_code == 1
-    expect result.stdout.contains(" 200.0*     8.0*         6.0*  BARELY TESTED, MILK WHILE DRY\n")
-    expect result.stderr == "t:3: left out the test of cow Ann on 2025-01-11: she was dry then\n"
-  })
-}
-
-test "a name has to match exactly, apart from spaces around it" with scenarios {
-  with_rows("007,2025-01-01,", " 007 ,2025-01-10,20,4,3\n7,2025-01-20,90,4,3", () => {
-    result = run_command("l t")
-    expect result.exit_code == 1
-    expect result.stdout.contains(" 200.0* ")
-    expect result.stderr
-      == "t:3: left out the test of cow 7 on 2025-01-20: she isn't in the lactations file\n"
-  })
-}
-
-test "any kind of space around a name is ignored" with scenarios {
-  space = each(" ", "\t", "\u{a0}", "\u{202f}", "\u{3000}")
-  lactations = sample_lactations.replace("Cat,2026", "Cat{space},2026")
-  tests = sample_tests.replace("Bea", "{space}Bea")
-  with_rows(sample_lactations, sample_tests, () => {
-    expected = run_command("l t")
-    write_file("l", "cow,{space}calved{space},dried_off\n{lactations}")
-    write_file("t", tests_header + tests)
-    expect run_command("l t") == expected
-  })
-}
-
-test "bad records are all listed, and no totals are printed" with scenarios {
-  stderr = """
-    l:3: cow Ann has the same calving on line 2
-    t:2: milk_kg: must be 0 to 1000
-    lactation: no totals, because of 2 problems
-
-    """
-  with_rows("Ann,2025-01-01,\nAnn,2025-01-01,", "Ann,2025-01-05,-20,4,3", () => {
-    expect run_command("l t") == CommandResult { exit_code: 2, stderr }
-  })
-}
-
-test "one bad row in either file stops the report" with scenarios {
-  (calving, test, problem) = each(
-    ("\nDot,2025-01-02,2025-01-01", "", "l:7: she's dried off before she calved"),
-    ("", "\nAnn,2025-03-01,-20,4,3", "t:15: milk_kg: must be 0 to 1000"),
-  )
-  stderr = "{problem}\nlactation: no totals, because of 1 problem\n"
-  with_rows(sample_lactations + calving, sample_tests + test, () => {
-    expect run_command("l t") == CommandResult { exit_code: 2, stderr }
   })
 }
 
@@ -593,81 +512,6 @@ test "a projection that's exactly halfway between two figures goes up" with scen
   })
 }
 
-test "the fat and protein lines pass over a spoiled sample, whose milk is used" with scenarios {
-  tests = """
-    Bella,2024-01-10,30,4,3
-    Bella,2024-02-09,40,,
-    Bella,2024-03-10,20,3,3
-    Bella,2024-04-09,20,3,3
-    """
-  stdout = """
-    Cow    Calved      Dried off   Days  Tests  Milk kg   Fat kg   Protein kg   Status
-    Bella  2024-01-01  2024-04-09   100      4   2845.0     83.7         71.9   complete (dried off early)
-
-    """
-  with_rows("Bella,2024-01-01,2024-04-09", tests, () => {
-    expect run_command("l t") == CommandResult { stdout }
-  })
-}
-
-test "the fat and protein lines are level outside their own first and last numbers" with scenarios {
-  tests = """
-    Clover,2024-01-10,20,,3
-    Clover,2024-02-09,30,4,3
-    Clover,2024-03-10,30,5,4
-    Clover,2024-04-09,20,5,3
-    Clover,2024-05-09,10,6,\u{20}
-    """
-  stdout = """
-    Cow     Calved      Dried off   Days  Tests  Milk kg   Fat kg   Protein kg   Status
-    Clover  2024-01-01  2024-05-09   130      5   3045.0    149.7        105.0   complete (dried off early)
-
-    """
-  with_rows("Clover,2024-01-01,2024-05-09", tests, () => {
-    expect run_command("l t") == CommandResult { stdout }
-  })
-}
-
-test "a spoiled last test still counts in an unfinished lactation's days" with scenarios {
-  tests = """
-    Daisy,2024-01-10,30,4,3
-    Daisy,2024-02-09,30,4,3
-    Daisy,2024-03-10,25,4,3
-    Daisy,2024-04-09,20,,
-    """
-  stdout = """
-    Cow    Calved      Dried off  Days  Tests  Milk kg   Fat kg   Protein kg   Status
-    Daisy  2024-01-01  -           100      4   2695.0*   110.9*        83.2*  UNFINISHED
-
-    * Don't judge a cow by a starred total.
-    UNFINISHED  Not dried off yet. The totals are partial, and stop at her last test.
-
-    """
-  with_rows("Daisy,2024-01-01,", tests, () => {
-    expect run_command("l t") == CommandResult { stdout }
-  })
-}
-
-test "the fat line passes over a blank after day 305" with scenarios {
-  tests = """
-    Elsa,2023-07-20,20,4,3
-    Elsa,2023-09-18,20,4,3
-    Elsa,2023-11-17,20,4,3
-    Elsa,2024-01-16,20,4,3
-    Elsa,2024-03-16,20,4,3
-    Elsa,2024-04-15,14,,3
-    Elsa,2024-05-15,10,5,5
-    """
-  stdout = """
-    Cow   Calved      Dried off   Days  Tests  Milk kg   Fat kg   Protein kg   Status
-    Elsa  2023-06-01  2024-05-25   305      5   6076.0    243.4        182.3   complete
-
-    """
-  with_rows("Elsa,2023-06-01,2024-05-25", tests, () => {
-    expect run_command("l t") == CommandResult { stdout }
-  })
-}
-
 test "the numbers beside a blank are checked, and 0 is a number" with scenarios {
   tests = """
     Fern,2024-01-10,20,4,3
@@ -711,23 +555,6 @@ test "a spoiled sample on a dry day is left out like any other test" with scenar
   stderr = "t:5: left out the test of cow Hazel on 2024-04-19: she was dry then\n"
   with_rows("Hazel,2024-01-01,2024-04-09", tests, () => {
     expect run_command("l t") == CommandResult { exit_code: 1, stdout, stderr }
-  })
-}
-
-test "a blank milk weight is refused" with scenarios {
-  tests = """
-    Iris,2024-01-10,20,4,3
-    Iris,2024-02-09,,4,3
-    Iris,2024-03-10,20,4,3
-    Iris,2024-04-09,20,4,3
-    """
-  stderr = """
-    t:3: milk_kg: is empty, but must be a number with at most 3 decimal places
-    lactation: no totals, because of 1 problem
-
-    """
-  with_rows("Iris,2024-01-01,2024-04-09", tests, () => {
-    expect run_command("l t") == CommandResult { exit_code: 2, stderr }
   })
 }
 
@@ -775,54 +602,6 @@ test "a total with too few numbers is never shown as complete, or ranked" with s
   with_rows(lactations, tests, () => {
     expect run_command("l t") == CommandResult { stdout: report }
     expect ranking_column("--rank {each("milk", "fat", "protein")} l t", 0) == "- -"
-  })
-}
-
-const line_break_refusal = "a cell can't have a line break. Remove it, or the stray quote."
-
-test "ditto marks are refused, however the rows between them are written" with scenarios {
-  with_times = """
-    cow,date,milk_kg,fat_pct,protein_pct,note
-    B,2024-01-10 00:00:00,20,4,3,lame
-    B,2024-02-09 00:00:00,20,4,3,"
-    B,2024-03-10 00:00:00,40,4,3,"
-    B,2024-04-09 00:00:00,20,4,3,
-
-    """
-  with_short_row = """
-    cow,date,milk_kg,fat_pct,protein_pct,note,vet
-    B,2024-01-10,20,4,3,lame,Jo
-    B,2024-02-09,20,4,3,"
-    B,2024-03-10,40,4,3,",Jo
-    B,2024-04-09,20,4,3,,
-
-    """
-  tests_file = each(with_times, with_short_row)
-  stderr = "t:3: {line_break_refusal}\nlactation: no totals, because of 1 problem\n"
-  with_files(lactations_header + "B,2024-01-01,2024-04-09", tests_file, () => {
-    expect run_command("l t") == CommandResult { exit_code: 2, stderr }
-  })
-}
-
-test "a note of two lines is refused for its line break, whatever it says" with scenarios {
-  note = "\"Vet checked:\n{each("calf, cow, udder, feet", "all well")}\""
-  stderr = "l:2: {line_break_refusal}\nlactation: no totals, because of 1 problem\n"
-  lactations_file = "cow,calved,dried_off,note\nB,2024-01-01,2024-04-09,{note}\n"
-  with_files(lactations_file, tests_header + tested("B", [10, 40, 70, 100]), () => {
-    expect run_command("l t") == CommandResult { exit_code: 2, stderr }
-  })
-}
-
-test "line breaks are listed among the other bad rows, in order of line" with scenarios {
-  stderr = """
-    t:2: milk_kg: must be 0 to 1000
-    t:3: {line_break_refusal}
-    t:5: cow: can't be blank
-    lactation: no totals, because of 3 problems
-
-    """
-  with_rows("", "B,2024-01-10,-1,4,3\n\"B\n\",2024-01-11,20,4,3\n,2024-01-12,20,4,3", () => {
-    expect run_command("l t") == CommandResult { exit_code: 2, stderr }
   })
 }
 
