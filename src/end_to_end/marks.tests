@@ -19,6 +19,26 @@ test "several marks are in the same order in the status and the legend" with sce
   })
 }
 
+test "partial totals are starred, and so are the others beside a missing fat total" with scenarios {
+  lactations = "Bella,2025-01-01,\nClover,2024-01-01,2024-04-09\nBella,2024-01-01,\n"
+  tests = tested("Bella", [10, 40, 70], "30,4,3")
+    + tested("Bella", [10, 40, 70], "40,4,3", "2025-01-01")
+    + tested("Clover", [10, 40, 70, 100], "20,,3")
+  stdout = """
+    Cow     Calved      Dried off   Days  Tests  Milk kg   Fat kg   Protein kg   Status
+    Bella   2024-01-01  -             70      3   2100.0*    84.0*        63.0*  NO DRY-OFF DATE
+    Bella   2025-01-01  -             70      3   2800.0*   112.0*        84.0*  UNFINISHED
+    Clover  2024-01-01  2024-04-09   100      4   2000.0*       -         60.0*  BARELY TESTED
+
+    * Don't judge a cow by a starred total.
+    UNFINISHED       Not dried off yet. The totals are partial, and stop at her last test.
+    NO DRY-OFF DATE  She has calved again. The totals are partial, and stop at her last test.
+    BARELY TESTED    Too few tests or good samples: under 3, or over 70 days without one.
+
+    """
+  with_rows(lactations, tests, () => { expect run_command("l t") == CommandResult { stdout } })
+}
+
 test "a total with too few numbers is never shown as complete, or ranked" with scenarios {
   lactations = "Ada,2024-01-01,2024-04-09\nBea,2024-01-01,2024-04-09"
   tests = tested("Ada", [10, 40, 70, 100], "20,,3")

@@ -231,6 +231,28 @@ test "a cow whose milk fell by over a third at her last test isn't projected" wi
   })
 }
 
+test "after a sick day, a spoiled last sample is projected from that day's weights" with scenarios {
+  cows = [("Anna", 20), ("Bess", 22), ("Cora", 24), ("Dot", 26), ("Eve", 28)]
+  var herd = steady_cows("2024-01-01", [65, 125, 185, 245, 305], cows)
+  herd.lactations += "Iris,2024-07-29,\n"
+  herd.tests += monthly("Iris", "2024-07-29", ["40", "40", "12"]) + "Iris,2024-10-31,40,,\n"
+  stdout = """
+    Rank  Cow   Calved      Days  Tests  Milk kg   Fat kg   Protein kg   % of herd  Status
+       1  Iris  2024-07-29    95      4  11360.0~   201.8~       151.4~        142  PROJECTED
+       2  Eve   2024-01-01   305      5   8540.0    341.6        256.2         107  complete
+       3  Dot   2024-01-01   305      5   7930.0    317.2        237.9          99  complete
+       4  Cora  2024-01-01   305      5   7320.0    292.8        219.6          92  complete
+       5  Bess  2024-01-01   305      5   6710.0    268.4        201.3          84  complete
+       6  Anna  2024-01-01   305      5   6100.0    244.0        183.0          76  complete
+
+    ~ A forecast to day 305, from her last test and the herd's curve.
+
+    """
+  with_rows(herd.lactations, herd.tests, () => {
+    expect run_command("--rank milk l t") == CommandResult { stdout }
+  })
+}
+
 test "a sharp drop is named whatever the curve's size, if she'd otherwise qualify" with scenarios {
   lactations = """
     Anna,2024-01-01,2024-10-31
@@ -256,6 +278,24 @@ test "a sharp drop is named whatever the curve's size, if she'd otherwise qualif
     """
   with_rows(lactations, tests, () => {
     expect run_command("--rank milk l t") == CommandResult { stdout }
+  })
+}
+
+test "each unranked cow has her own reason" with scenarios {
+  tests = monthly("Fern", "2024-07-29", ["40", "40", "40", "12"])
+    + monthly("Gwen", "2024-07-29", ["30", "30", "30", "30"])
+  stdout = """
+    Rank  Cow   Calved      Days  Tests  Milk kg   Fat kg   Protein kg   % of herd  Status
+       -  Fern  2024-07-29    95      4        -        -            -           -  not ranked: UNFINISHED, SHARP DROP
+       -  Gwen  2024-07-29    95      4        -        -            -           -  not ranked: UNFINISHED
+
+    SHARP DROP: her milk fell by over a third at her last test. Wait for the next.
+    Too few complete 305-day lactations to project from: 0 of 5.
+    Cows not listed, with no record for over 120 days: 1.
+
+    """
+  with_rows("Fern,2024-07-29,\nGwen,2024-07-29,\nUna,2020-01-01,\n", tests, () => {
+    expect run_command("--rank protein l t") == CommandResult { stdout }
   })
 }
 
