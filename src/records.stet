@@ -1,5 +1,6 @@
 // Reads the two CSV files, and checks what can be checked in one row alone.
 import csv
+import format
 import time { Date, DayNumber }
 import unicode
 import ./lactation { Kilograms, Percent, TestDay }
@@ -21,11 +22,30 @@ data TestRow {
   cow: CowName,
   date: Date,
   milk_kg: Kilograms,
-  fat_pct: Percent?,
-  protein_pct: Percent?,
+  fat_pct: SampleCell,
+  protein_pct: SampleCell,
 }
 
 TestRow is csv.Csv
+
+// A fat or protein cell, which is blank if the sample was spoiled. A plain `Percent?` would be
+// blank only with ordinary spaces and tabs, and a spreadsheet may leave any kind of space.
+data SampleCell { percent: Percent? }
+
+SampleCell is csv.Csv {
+  fn get_from<I: format.Reader of csv.In>(edit cell: I, depth: format.Levels) -> SampleCell? {
+    if (try cell.text()).is_blank() { return SampleCell { percent: none } }
+
+    // Here none means a bad number, which the reader then describes.
+    number: Percent? = csv.Csv.get_from(edit cell, depth)
+    SampleCell { percent: try number }
+  }
+
+  // The trait needs this, though the program writes no CSV.
+  fn put_to(self, edit out: csv.Out, depth: format.Levels) {
+    csv.Csv.put_to(@percent, edit out, depth)
+  }
+}
 
 type BadRow { message: Text }
 
@@ -58,11 +78,17 @@ pub fn read_tests(text: Str, today: Date, edit problems: List<Problem>) -> List<
   var results = List<TestResult>()
   each_row<TestRow>(text, :tests, edit problems, (line, row) => {
     date = past_date("date", row.date, today)
-    if row.fat_pct is some(fat) and row.protein_pct is some(protein) and fat + protein > 100 {
+    test = TestDay {
+      date,
+      milk: row.milk_kg,
+      fat: row.fat_pct.percent,
+      protein: row.protein_pct.percent,
+    }
+
+    if test.fat is some(fat) and test.protein is some(protein) and fat + protein > 100 {
       fail BadRow { message: "fat and protein add up to more than 100%" }
     }
 
-    test = TestDay { date, milk: row.milk_kg, fat: row.fat_pct, protein: row.protein_pct }
     results.push(TestResult { line, cow: unicode.trim(row.cow), test })
   })
 
@@ -145,26 +171,6 @@ fn has_line_break(row: [Text]) -> Bool { row.any(cell => cell.has('\n') or cell.
 
 fn decode<Row: csv.Csv + Owned>(reader: csv.Reader) -> Row {
   reader.decode<Row>(csv.RecordOptions { trim_cells: true }) catch e {
-    // The reader trims only plain spaces and tabs, but a spoiled sample's cell may have any kind.
-    cell = reader.get(e.column) else ""
-    if ["fat_pct", "protein_pct"].has(e.column) and not cell.is_empty() and cell.is_blank() {
-      return decode_without<Row>(reader, e.column)
-    }
-
     fail BadRow { message: "{e.column}: {e.message}" }
   }
-}
-
-// Decodes the current row as if its cell in this column were empty.
-fn decode_without<Row: csv.Csv + Owned>(reader: csv.Reader, column: Str) -> Row fails BadRow {
-  var out = csv.Writer.for_programs(',')
-  out.write_row(reader.names)
-  for i, cell in reader.row {
-    out.write_cell(if reader.names[i] == column { "" } else { cell })
-  }
-
-  text = out.take_text()
-  var again = csv.named_reader(text, ',') catch _ { panic("the header was just written") }
-  _ = again.next() catch _ { panic("the row was just written") }
-  decode<Row>(again)
 }
