@@ -4,6 +4,7 @@ import format
 import time { Date, DayNumber }
 import unicode
 import ./lactation { Kilograms, Percent, TestDay }
+import ./sheet { Sheet, line_break_refusal }
 
 pub type Source = lactations | tests
 
@@ -111,11 +112,13 @@ fn each_row<Row: csv.Csv + Owned>(
   edit problems: List<Problem>,
   handle: fn(Int, Row) fails BadRow,
 ) {
-  cleared = with_blank_rows_emptied(text)
-  refuse_line_breaks(cleared, source, edit problems)
+  sheet = Sheet(text)
+  for line in sheet.refused_lines {
+    problems.push(Problem { source, line, message: line_break_refusal })
+  }
+
   {
-    var reader = csv.named_reader(cleared, ',')
-    reader.rename_columns(normalized)
+    var reader = sheet.reader()
     missing = csv.column_names<Row>().filter(name => not reader.names.has(name))
     if not missing.is_empty() {
       message = "the header lacks {missing.join(", ")}"
@@ -123,8 +126,7 @@ fn each_row<Row: csv.Csv + Owned>(
       return
     }
 
-    while reader.next() {
-      if has_line_break(reader.row) { continue }  // It has been refused already.
+    while sheet.next_row(edit reader) {
       handle(reader.line, decode<Row>(reader)) catch e {
         problems.push(Problem { source, line: reader.line, message: e.message })
       }
@@ -133,41 +135,6 @@ fn each_row<Row: csv.Csv + Owned>(
     problems.push(Problem { source, line: e.line, message: "{e.kind.message()}" })
   }
 }
-
-// The reader skips only empty lines. It would take any other blank row for the header, or refuse it
-// for its length. The line numbers stay the same.
-fn with_blank_rows_emptied(text: Str) -> Text {
-  text.split('\n')
-    .map(line => if line.split(',').all(is_blank_cell) { "" } else { line })
-    .join("\n")
-}
-
-// A CR between its quotes is a line break, which has to stay to be refused.
-fn is_blank_cell(written: Str) -> Bool {
-  written.is_blank()
-    or (written.count("\"") == 2
-      and written.replace("\"", "").is_blank()
-      and not written.split('"').list()[1].has('\r'))
-}
-
-fn normalized(cell: Str) -> Text { unicode.trim(cell).lower_ascii() }
-
-// Two stray quotes, such as ditto marks, make one valid cell of all the rows between them, and
-// nothing tells that from a note of several lines. This reads without a header, so that it sees
-// every row, whatever its length. It leaves a break in the CSV for `each_row` to report.
-fn refuse_line_breaks(text: Str, source: Source, edit problems: List<Problem>) {
-  if not text.has('"') { return }
-
-  var reader = csv.reader(text, ',')
-  while (reader.next() catch _ { false }) {
-    if has_line_break(reader.row) {
-      message = "a cell can't have a line break. Remove it, or the stray quote."
-      problems.push(Problem { source, line: reader.line, message })
-    }
-  }
-}
-
-fn has_line_break(row: [Text]) -> Bool { row.any(cell => cell.has('\n') or cell.has('\r')) }
 
 fn decode<Row: csv.Csv + Owned>(reader: csv.Reader) -> Row {
   reader.decode<Row>(csv.RecordOptions { trim_cells: true }) catch e {
