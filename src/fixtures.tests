@@ -29,5 +29,6 @@ pub fn lactation_with(
   dried_off: DayNumber? = none,
   next_calving: DayNumber? = none,
 ) -> Lactation {
-  Lactation(Dates { calved: 1, dried_off, next_calving }, tests.sorted_by(test => test.date))
+  dates = Dates { calved: 1, dried_off, next_calving }
+  Lactation(dates, :first_calving, tests.sorted_by(test => test.date))
 }

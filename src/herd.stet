@@ -193,7 +193,9 @@ fn split(calvings: [Calving], tests: [TestDay]) -> List<Lactation> {
     next_calving: calvings.get(i + 1)?.calved,
   })
 
-  List.filled_by(dates.size, i => Lactation(dates[i], tests, previous: dates.get(i - 1)))
+  List.filled_by(dates.size, i => {
+    Lactation(dates[i], if i == 0 { :first_calving } else { :after(dates[i - 1]) }, tests)
+  })
 }
 
 table Reason     | text: Str {

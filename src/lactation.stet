@@ -78,15 +78,34 @@ pub fn Dates.is_dry_on(self, date: DayNumber) -> Bool {
 
 const max_days_before_calving = 40
 
-// Whether the date is in the 40 days before this calving, and she was supposed to be dry, or not to
-// have calved at all. Milk then suggests that the calving date is too late.
-pub fn Dates.is_about_to_calve_on(self, date: DayNumber, previous: Dates?) -> Bool {
-  1 <= @calved - date <= max_days_before_calving and (previous?.is_dry_on(date) else true)
+fn Dates.is_shortly_before_calving(self, date: DayNumber) -> Bool {
+  1 <= @calved - date <= max_days_before_calving
+}
+
+// What came before a calving.
+pub type History = first_calving | after(Dates)
+
+// Whether the records say that she gave no milk on this date, which is before that calving.
+fn History.rules_out_milk_on(self, date: DayNumber) -> Bool {
+  match self {
+    :first_calving => true
+    :after(previous) => previous.is_dry_on(date)
+  }
+}
+
+// Milk in the dry period suggests that the dry-off date is too early. Milk shortly before the
+// calving, when there should have been none, suggests that the calving date is too late.
+fn Dates.is_doubted_by_milk_on(self, date: DayNumber, history: History) -> Bool {
+  @is_dry_on(date) or (@is_shortly_before_calving(date) and history.rules_out_milk_on(date))
 }
 
 pub type Lactation {
   pub readonly dates: Dates,
   pub readonly tests: List<TestDay>,
+
+  // A test found milk on either side of this lactation: in the dry period after it, or in the 40
+  // days before it, when she was dry or had never calved. So one test can set this on two
+  // lactations, and it's in the `tests` of neither.
   pub readonly gave_milk_while_dry: Bool,
 }
   claim is_in_date_order(@tests)
@@ -100,23 +119,23 @@ pub type Lactation {
     every test in @tests { test.date < next }
   }
 
-// Picks this lactation's tests out of all of the cow's. `previous` is none for her first calving.
-pub fn Lactation.new(dates: Dates, cow_tests: [TestDay], previous: Dates? = none) -> Lactation {
+// Picks this lactation's tests out of all of the cow's.
+pub fn Lactation.new(dates: Dates, history: History, cow_tests: [TestDay]) -> Lactation {
   proved require is_in_date_order(cow_tests)
   claim result.dates == dates
   claim result.tests == cow_tests.filter(test => dates.is_milked_on(test.date))
   claim result.gave_milk_while_dry == any test in cow_tests {
     test.milk > 0
       and ((dates.dried_off is some(last) and last < test.date and dates.covers(test.date))
-        or dates.is_about_to_calve_on(test.date, previous))
+        or (1 <= dates.calved - test.date <= 40
+          and if history is :after(previous) { previous.is_dry_on(test.date) }))
   }
 
   Lactation {
     dates,
     tests: cow_tests.filter(test => dates.is_milked_on(test.date)),
     gave_milk_while_dry: cow_tests.any(test => {
-      test.milk > 0
-        and (dates.is_dry_on(test.date) or dates.is_about_to_calve_on(test.date, previous))
+      test.milk > 0 and dates.is_doubted_by_milk_on(test.date, history)
     }),
   }
 }
