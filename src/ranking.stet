@@ -5,7 +5,7 @@ import ./lactation { Component, Lactation }
 import ./marks
 import ./projection { HerdCurve }
 import ./records { TestResult }
-import ./report { kilograms }
+import ./rounding { kilograms }
 
 pub const max_days_without_record = 120
 

@@ -4,7 +4,8 @@ import ./curve { cutoff_day }
 import ./marks
 import ./projection { min_curve_size }
 import ./ranking { Entry, Place, Ranking, max_days_without_record }
-import ./report { date_text, days_cell, kilograms, status }
+import ./report { date_text, days_cell, status }
+import ./rounding { kilograms }
 
 const headings: List<Text> = [
   "Rank", "Cow", "Calved", "Days", "Tests", "Milk kg ", "Fat kg ", "Protein kg ", "% of herd",

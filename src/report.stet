@@ -5,6 +5,7 @@ import ./curve { cutoff_day }
 import ./herd { Cow }
 import ./lactation { Component, Lactation }
 import ./marks { Mark, max_untested_days, min_tests }
+import ./rounding { kilograms }
 
 table label(mark: Mark) -> Str {
   :unfinished      => "UNFINISHED"
@@ -44,17 +45,6 @@ pub fn status(lactation: Lactation, found: [Mark]) -> Text {
   if lactation.days_counted() != cutoff_day { return "complete (dried off early)" }
   is_milking = lactation.dates.dried_off is none and lactation.dates.next_calving is none
   if is_milking { "complete (not dried off yet)" } else { "complete" }
-}
-
-pub type Total = Decimal(1)
-
-const nanograms_per_tenth = 100_000_000_000
-
-// Rounds to the nearest tenth of a kilogram, and a half up.
-pub fn kilograms(nanograms: Int) -> Total {
-  claim -50_000_000_000 < result.units * 100_000_000_000 - nanograms <= 50_000_000_000
-
-  Total.units((nanograms + nanograms_per_tenth / 2).floor_div(nanograms_per_tenth))
 }
 
 pub fn date_text(date: DayNumber) -> Text { "{Date.from_day_number(date)}" }
@@ -160,10 +150,4 @@ fn legend(used: Set<Mark>) -> Text {
   }
 
   "\n* Don't judge a cow by a starred total.\n{unicode.format_table(rows, [])}"
-}
-
-test "a total is rounded to a tenth of a kilogram" {
-  expect "{kilograms(0)}" == "0.0"
-  expect "{kilograms(12_249_999_999_999)}" == "12.2"
-  expect "{kilograms(12_250_000_000_000)}" == "12.3"
 }
