@@ -1,51 +1,52 @@
 // Lays out a ranking, with one row for each listed cow.
 import unicode
+import ./cells { Sign, total_headings }
 import ./curve { cutoff_day }
 import ./marks
 import ./projection { min_curve_size }
 import ./ranking { Entry, Place, Ranking, max_days_without_record }
-import ./report { date_text, days_cell, status }
-import ./rounding { kilograms }
 
-const headings: List<Text> = [
-  "Rank", "Cow", "Calved", "Days", "Tests", "Milk kg ", "Fat kg ", "Protein kg ", "% of herd",
-  "Status",
-]
+const headings: List<Text> =
+  ["Rank", "Cow", "Calved", "Days", "Tests"] + total_headings + ["% of herd", "Status"]
 
-// The tilde keeps a forecast from passing for a complete total.
-fn total_cell(nanograms: Int, is_projected: Bool) -> Text {
-  claim result.ends_with("~") == is_projected
-  claim result[..result.size - 1] == "{kilograms(nanograms)}"
-
-  tilde = if is_projected { "~" } else { " " }
-  "{kilograms(nanograms)}{tilde}"
+// A cow with no place has a dash for her rank, her totals and her percentage.
+fn table_row(entry: Entry, place: read Place?, take status: Text) -> List<Text> {
+  sign: Sign = if place?.score.is_projected else false { :projected } else { :plain }
+  [
+    place.map(each => "{each.rank}") else "-",
+    entry.name,
+    cells.calved(entry.lactation),
+    cells.days(entry.lactation),
+    cells.tests(entry.lactation),
+    cells.total(place?.score.milk.most, sign),
+    cells.total(place?.score.fat.most, sign),
+    cells.total(place?.score.protein.most, sign),
+    place.map(each => "{each.percent}") else "-",
+    status,
+  ]
 }
 
 fn ranked_row(place: Place) -> List<Text> {
   spec entry = place.score.entry
   spec is_marked = not marks.of(entry.lactation).is_empty()
+  spec due = if is_marked { Sign.projected } else { Sign.plain }
   claim result.size == 10 and result[0] == "{place.rank}" and result[1] == entry.name
-  claim result[5] == total_cell(place.score.total(:milk).most, is_marked)
-  claim result[6] == total_cell(place.score.total(:fat).most, is_marked)
-  claim result[7] == total_cell(place.score.total(:protein).most, is_marked)
+  claim result[5] == cells.total(place.score.total(:milk).most, due)
+  claim result[6] == cells.total(place.score.total(:fat).most, due)
+  claim result[7] == cells.total(place.score.total(:protein).most, due)
 
   // Only a lactation with no mark is called complete.
   claim if is_marked { result[9] == "PROJECTED" } else { result[9].starts_with("complete") }
 
   score = place.score
   lactation = score.entry.lactation
-  [
-    "{place.rank}",
-    score.entry.name,
-    date_text(lactation.dates.calved),
-    days_cell(lactation),
-    "{lactation.tests_counted()}",
-    total_cell(score.milk.most, score.is_projected),
-    total_cell(score.fat.most, score.is_projected),
-    total_cell(score.protein.most, score.is_projected),
-    "{place.percent}",
-    if score.is_projected { "PROJECTED" } else { status(lactation, marks.of(lactation)) },
-  ]
+  status = if score.is_projected {
+    "PROJECTED"
+  } else {
+    cells.status(lactation, marks.of(lactation))
+  }
+
+  table_row(score.entry, place, status)
 }
 
 fn unranked_row(entry: Entry) -> List<Text> {
@@ -55,18 +56,7 @@ fn unranked_row(entry: Entry) -> List<Text> {
 
   lactation = entry.lactation
   drop = if projection.has_sharp_drop(lactation) { ", SHARP DROP" } else { "" }
-  [
-    "-",
-    entry.name,
-    date_text(lactation.dates.calved),
-    days_cell(lactation),
-    "{lactation.tests_counted()}",
-    "- ",
-    "- ",
-    "- ",
-    "-",
-    "not ranked: {status(lactation, marks.of(lactation))}{drop}",
-  ]
+  table_row(entry, none, "not ranked: {cells.status(lactation, marks.of(lactation))}{drop}")
 }
 
 fn footnotes(ranking: Ranking) -> Text {

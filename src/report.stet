@@ -1,94 +1,49 @@
 // Lays out a herd's totals, with one row for each lactation.
-import time { Date, DayNumber }
 import unicode
-import ./curve { cutoff_day }
+import ./cells { Sign, is_status_of, label, total_headings }
 import ./herd { Cow }
-import ./lactation { Component, Lactation }
+import ./lactation { Lactation }
 import ./marks { Mark, max_untested_days, min_tests }
-import ./rounding { kilograms }
-
-table label(mark: Mark) -> Str {
-  :unfinished      => "UNFINISHED"
-  :no_dry_off      => "NO DRY-OFF DATE"
-  :untested        => "UNTESTED"
-  :barely_tested   => "BARELY TESTED"
-  :milk_while_dry  => "MILK WHILE DRY"
-  :unlikely_test   => "UNLIKELY TEST"
-  :may_have_calved => "MAY HAVE CALVED"
-}
 
 fn meaning(mark: Mark) -> Text {
   match mark {
     :unfinished => "Not dried off yet. The totals are partial, and stop at her last test."
     :no_dry_off => "She has calved again. The totals are partial, and stop at her last test."
     :untested => "There are no tests, so there are no totals."
-    :barely_tested => "Too few tests or good samples: "
-      + "under {min_tests}, or over {max_untested_days} days without one."
+    :barely_tested => "Too few tests or good samples: under {min_tests}, or over {max_untested_days} days without one."
     :milk_while_dry =>
-      "A test found milk while she was dry. " + "A date is wrong, or a calving is missing."
+      "A test found milk while she was dry. A date is wrong, or a calving is missing."
     :unlikely_test =>
-      "A test has a 0 or an unlikely number. " + "Correct it. Leave a spoiled sample blank."
+      "A test has a 0 or an unlikely number. Correct it. Leave a spoiled sample blank."
     :may_have_calved => "A gap in her tests near day 305 could hide a dry period. Check her dates."
   }
 }
 
-// Whether the text names every mark, and says "complete" just when there's none.
-spec fn is_status_of(text: Text, found: [Mark]) -> Bool {
-  text.starts_with("complete") == found.is_empty()
-    and (found.is_empty() or text == found.map(label).join(", "))
-}
-
-pub fn status(lactation: Lactation, found: [Mark]) -> Text {
-  claim is_status_of(result, found)
-
-  if not found.is_empty() { return found.map(label).join(", ") }
-  if lactation.days_counted() != cutoff_day { return "complete (dried off early)" }
-  is_milking = lactation.dates.dried_off is none and lactation.dates.next_calving is none
-  if is_milking { "complete (not dried off yet)" } else { "complete" }
-}
-
-pub fn date_text(date: DayNumber) -> Text { "{Date.from_day_number(date)}" }
-
-pub fn days_cell(lactation: Lactation) -> Text {
-  lactation.days_counted().map(days => "{days}") else "-"
-}
-
-// The star keeps a marked total from passing for a full one when the eye runs down its column.
-fn total_cell(total: Int?, is_marked: Bool) -> Text {
-  claim result.ends_with("*") == (is_marked and total is not none)
-  claim result[..result.size - 1]
-    == if total is some(nanograms) { "{kilograms(nanograms)}" } else { "-" }
-
-  nanograms = total else return "- "
-  star = if is_marked { "*" } else { " " }
-  "{kilograms(nanograms)}{star}"
-}
+const headings: List<Text> =
+  ["Cow", "Calved", "Dried off", "Days", "Tests"] + total_headings + ["Status"]
 
 fn table_row(name: Str, lactation: Lactation) -> List<Text> {
-  claim result.size == 9 and result[0] == name and result[1] == date_text(lactation.dates.calved)
-  claim result[5] == total_cell(lactation.total(:milk), not marks.of(lactation).is_empty())
-  claim result[6] == total_cell(lactation.total(:fat), not marks.of(lactation).is_empty())
-  claim result[7] == total_cell(lactation.total(:protein), not marks.of(lactation).is_empty())
+  spec due = if marks.of(lactation).is_empty() { Sign.plain } else { Sign.marked }
+  claim result.size == 9 and result[0] == name and result[1] == cells.date(lactation.dates.calved)
+  claim result[5] == cells.total(lactation.total(:milk), due)
+  claim result[6] == cells.total(lactation.total(:fat), due)
+  claim result[7] == cells.total(lactation.total(:protein), due)
   claim is_status_of(result[8], marks.of(lactation))
 
   found = marks.of(lactation)
-  is_marked = not found.is_empty()
+  sign: Sign = if found.is_empty() { :plain } else { :marked }
   [
     name,
-    date_text(lactation.dates.calved),
-    lactation.dates.dried_off.map(date_text) else "-",
-    days_cell(lactation),
-    "{lactation.tests_counted()}",
-    total_cell(lactation.total(:milk), is_marked),
-    total_cell(lactation.total(:fat), is_marked),
-    total_cell(lactation.total(:protein), is_marked),
-    status(lactation, found),
+    cells.calved(lactation),
+    cells.dried_off(lactation),
+    cells.days(lactation),
+    cells.tests(lactation),
+    cells.total(lactation.total(:milk), sign),
+    cells.total(lactation.total(:fat), sign),
+    cells.total(lactation.total(:protein), sign),
+    cells.status(lactation, found),
   ]
 }
-
-const headings: List<Text> = [
-  "Cow", "Calved", "Dried off", "Days", "Tests", "Milk kg ", "Fat kg ", "Protein kg ", "Status",
-]
 
 fn lined_up(rows: [List<Text>]) -> Text {
   unicode.format_table(rows, [:left, :left, :left, :right, :right, :right, :right, :right])
