@@ -4,41 +4,7 @@ import ./estimate { Estimate }
 import ./herd { Cow }
 import ./lactation { Component, Lactation }
 import ./marks
-
-const first_day_to_project_from = 60
-pub const min_curve_size = 5
-
-fn is_due_for_projection(lactation: Lactation) -> Bool {
-  claim result
-    == (marks.of(lactation) == [:unfinished]
-      and any test in lactation.tests { test.date >= lactation.dates.calved + 59 })
-
-  marks.of(lactation) == [:unfinished]
-    and lactation.days_counted() is some(last_test_day)
-    and last_test_day >= first_day_to_project_from
-}
-
-// Whether she's held back because her last test, on which a forecast rests, may be of a sick day.
-pub fn has_sharp_drop(lactation: Lactation) -> Bool {
-  spec milk = lactation.tests.map(test => test.milk.units)
-  claim result
-    == (is_due_for_projection(lactation)
-      and milk.size >= 2
-      and 3 * (milk[milk.size - 2] - milk[milk.size - 1]) > milk[milk.size - 2])
-
-  [.., previous, last] = lactation.tests else return false
-  last.milk * 3 < previous.milk * 2 and is_due_for_projection(lactation)
-}
-
-// Whether she's projected, provided that the herd's curve has enough lactations.
-pub fn qualifies(lactation: Lactation) -> Bool {
-  claim result
-    == (marks.of(lactation) == [:unfinished]
-      and any test in lactation.tests { test.date >= lactation.dates.calved + 59 }
-      and not has_sharp_drop(lactation))
-
-  is_due_for_projection(lactation) and not has_sharp_drop(lactation)
-}
+import ./standing
 
 fn shapes_curve(lactation: Lactation) -> Bool {
   marks.of(lactation).is_empty() and lactation.days_counted() == cutoff_day
@@ -132,16 +98,10 @@ fn HerdCurve.yields(self, component: Component) -> [i128] {
   }
 }
 
-pub fn HerdCurve.can_project(self, lactation: Lactation) -> Bool {
-  claim result == (@size >= 5 and qualifies(lactation))
-
-  @size >= min_curve_size and qualifies(lactation)
-}
-
 // Returns her total so far, plus the forecast for the days after her last test. That starts from
 // her line's weight on the test's day, which is the test's own unless it has a blank.
 pub fn HerdCurve.project(self, lactation: Lactation, component: Component) -> Estimate {
-  require @can_project(lactation)
+  require standing.of(lactation, @size) == :projected
 
   claim lactation.total(component) is some(given)
     and lactation.tests.last() is some(test)

@@ -57,15 +57,8 @@ test "only unmarked lactations with all 305 days shape the curve" {
   ]).size == 0
 }
 
-test "a projection takes a test on day 60, no other mark, and 5 lactations in the curve" {
-  herd_curve = halving_curve()
-  expect herd_curve.can_project(lactation_with(test_days([10, 30, 60])))
-  expect not herd_curve.can_project(lactation_with(test_days([10, 30, 59])))
-  expect not herd_curve.can_project(lactation_with(test_days([30, 60])))
-  expect not herd_curve.can_project(lactation_with(test_days([10, 30, 60], 200)))
-  expect not herd_curve.can_project(cow_with(test_days([10, 30, 60]), 70).lactations[0])
-  expect not HerdCurve(List.filled(4, halving_cow()))
-    .can_project(lactation_with(test_days([10, 30, 60])))
+test "a lactation with too few fat numbers doesn't shape the curve" {
+  expect HerdCurve([cow_with(test_days([61, 122, 183, 244, 305], 20, none), 305)]).size == 0
 }
 
 test "the steepest curve and the heaviest test fit, in a large herd" {
@@ -87,25 +80,4 @@ test "a last test with a blank is projected from its own day, at her line's weig
   doubled = lactation_with(test_days([20, 50, 100], 25) + test_days([101], 50, none))
   expect herd_curve.project(doubled, :milk).is_close_around((100 * 25 + 205 * 50) * kilogram)
   expect herd_curve.project(doubled, :fat).is_close_around(305 * kilogram)
-}
-
-test "a lactation with too few fat numbers isn't projected, and doesn't shape the curve" {
-  herd_curve = halving_curve()
-  expect not herd_curve.can_project(
-    lactation_with(test_days([10, 30], 20, each(4, none)) + test_days([60], 20, none))
-  )
-  expect HerdCurve([cow_with(test_days([61, 122, 183, 244, 305], 20, none), 305)]).size == 0
-}
-
-test "a sharp drop is in the milk of her last two tests, blank or not, and needs no other mark" {
-  sick = test_days([60], 12, each(4, none))
-  expect has_sharp_drop(lactation_with(test_days([10, 20, 30], 40) + sick))
-  expect has_sharp_drop(
-    lactation_with(test_days([10, 20, 30], 12) + test_days([40], 40, none) + sick)
-  )
-  expect not has_sharp_drop(lactation_with(test_days([10, 20], 40) + test_days([30], 18) + sick))
-  expect not has_sharp_drop(lactation_with(test_days([10, 20, 30], 40) + test_days([59], 12)))
-  expect not has_sharp_drop(lactation_with(test_days([10, 20, 30], 40) + test_days([60], 0.5)))
-  expect not has_sharp_drop(lactation_with(test_days([30], 40) + sick))
-  expect not has_sharp_drop(lactation_with(sick))
 }

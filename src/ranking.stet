@@ -6,6 +6,7 @@ import ./marks
 import ./projection { HerdCurve }
 import ./records { TestResult }
 import ./rounding { kilograms }
+import ./standing { Reason }
 
 pub const max_days_without_record = 120
 
@@ -63,10 +64,11 @@ fn Score.figure(self, component: Component) -> Int {
 }
 
 pub data Place { rank: Int, percent: i128, score: Score }
+pub data Unranked { entry: Entry, reason: Reason }
 
 pub data Ranking {
   ranked: List<Place>,
-  unranked: List<Entry>,
+  unranked: List<Unranked>,
   curve_size: Int,
   cows_not_listed: Int,
 }
@@ -79,9 +81,7 @@ spec fn is_ranking_of(
   component: Component,
 ) -> Bool {
   are_places_of(ranking.ranked, entries.filter_map(each => score_of(each, herd_curve)), component)
-    and ranking.unranked == entries.filter(each => {
-      not marks.of(each.lactation).is_empty() and not herd_curve.can_project(each.lactation)
-    })
+    and ranking.unranked == entries.filter_map(each => as_unranked(each, herd_curve))
 }
 
 // `results` is the whole tests file, with the tests that were left out of the lactations.
@@ -92,7 +92,7 @@ pub fn of(cows: [Cow], results: [TestResult], component: Component) -> Ranking {
   herd_curve = HerdCurve(cows)
   Ranking {
     ranked: places(entries.filter_map(entry => score_of(entry, herd_curve)), component),
-    unranked: entries.filter(entry => not is_ranked(entry.lactation, herd_curve)),
+    unranked: entries.filter_map(entry => as_unranked(entry, herd_curve)),
     curve_size: herd_curve.size,
     cows_not_listed: cows.size - entries.size,
   }
@@ -146,14 +146,18 @@ fn latest_entry(cow: Cow) -> Entry {
   Entry { name: cow.name, lactation: cow.lactations.last() else never }
 }
 
-fn is_ranked(lactation: Lactation, herd_curve: HerdCurve) -> Bool {
-  marks.of(lactation).is_empty() or herd_curve.can_project(lactation)
+fn as_unranked(entry: Entry, herd_curve: HerdCurve) -> Unranked? {
+  claim (result is not none) == (standing.of(entry.lactation, herd_curve.size) is :unranked(_))
+  claim if result is some(cow) {
+    cow.entry == entry and standing.of(entry.lactation, herd_curve.size) == :unranked(cow.reason)
+  }
+
+  :unranked(reason) = standing.of(entry.lactation, herd_curve.size) else return none
+  Unranked { entry, reason }
 }
 
 fn score_of(entry: Entry, herd_curve: HerdCurve) -> Score? {
-  claim (result is not none)
-    == (marks.of(entry.lactation).is_empty() or herd_curve.can_project(entry.lactation))
-
+  claim (result is none) == (standing.of(entry.lactation, herd_curve.size) is :unranked(_))
   claim if result is some(score) { score.entry == entry }
   claim if result is some(score) and score.is_projected {
     every component: Component {
@@ -161,21 +165,24 @@ fn score_of(entry: Entry, herd_curve: HerdCurve) -> Score? {
     }
   }
 
-  if not is_ranked(entry.lactation, herd_curve) { return none }
-  Score {
-    entry,
-    is_projected: herd_curve.can_project(entry.lactation),
-    milk: total_to_rank(entry.lactation, herd_curve, :milk),
-    fat: total_to_rank(entry.lactation, herd_curve, :fat),
-    protein: total_to_rank(entry.lactation, herd_curve, :protein),
+  lactation = entry.lactation
+  match standing.of(lactation, herd_curve.size) {
+    :complete => Score {
+      entry,
+      is_projected: false,
+      milk: estimate.so_far(lactation, :milk),
+      fat: estimate.so_far(lactation, :fat),
+      protein: estimate.so_far(lactation, :protein),
+    }
+    :projected => Score {
+      entry,
+      is_projected: true,
+      milk: herd_curve.project(lactation, :milk),
+      fat: herd_curve.project(lactation, :fat),
+      protein: herd_curve.project(lactation, :protein),
+    }
+    :unranked(_) => none
   }
-}
-
-fn total_to_rank(lactation: Lactation, herd_curve: HerdCurve, component: Component) -> Estimate {
-  require is_ranked(lactation, herd_curve)
-
-  if herd_curve.can_project(lactation) { return herd_curve.project(lactation, component) }
-  estimate.so_far(lactation, component)
 }
 
 spec fn is_descending(scores: [Score], component: Component) -> Bool {

@@ -3,8 +3,8 @@ import unicode
 import ./cells { Sign, total_headings }
 import ./curve { cutoff_day }
 import ./marks
-import ./projection { min_curve_size }
-import ./ranking { Entry, Place, Ranking, max_days_without_record }
+import ./ranking { Entry, Place, Ranking, Unranked, max_days_without_record }
+import ./standing { min_curve_size }
 
 const headings: List<Text> =
   ["Rank", "Cow", "Calved", "Days", "Tests"] + total_headings + ["% of herd", "Status"]
@@ -39,24 +39,27 @@ fn ranked_row(place: Place) -> List<Text> {
   claim if is_marked { result[9] == "PROJECTED" } else { result[9].starts_with("complete") }
 
   score = place.score
-  lactation = score.entry.lactation
-  status = if score.is_projected {
-    "PROJECTED"
-  } else {
-    cells.status(lactation, marks.of(lactation))
-  }
-
+  status = if score.is_projected { "PROJECTED" } else { status_in_report(score.entry) }
   table_row(score.entry, place, status)
 }
 
-fn unranked_row(entry: Entry) -> List<Text> {
-  claim result.size == 10 and result[0] == "-" and result[1] == entry.name
+fn unranked_row(cow: Unranked) -> List<Text> {
+  claim result.size == 10 and result[0] == "-" and result[1] == cow.entry.name
   claim result[5] == "- " and result[6] == "- " and result[7] == "- " and result[8] == "-"
   claim result[9].starts_with("not ranked: ")
 
-  lactation = entry.lactation
-  drop = if projection.has_sharp_drop(lactation) { ", SHARP DROP" } else { "" }
-  table_row(entry, none, "not ranked: {cells.status(lactation, marks.of(lactation))}{drop}")
+  table_row(cow.entry, none, "not ranked: {why_unranked(cow)}")
+}
+
+fn why_unranked(cow: Unranked) -> Text {
+  match cow.reason {
+    :sharp_drop => "UNFINISHED, SHARP DROP"
+    :other_mark | :too_early | :small_curve => status_in_report(cow.entry)
+  }
+}
+
+fn status_in_report(entry: Entry) -> Text {
+  cells.status(entry.lactation, marks.of(entry.lactation))
 }
 
 fn footnotes(ranking: Ranking) -> Text {
@@ -65,12 +68,11 @@ fn footnotes(ranking: Ranking) -> Text {
     lines += "~ A forecast to day {cutoff_day}, from her last test and the herd's curve.\n"
   }
 
-  if ranking.unranked.any(entry => projection.has_sharp_drop(entry.lactation)) {
+  if ranking.unranked.any(cow => cow.reason is :sharp_drop) {
     lines += "SHARP DROP: her milk fell by over a third at her last test. Wait for the next.\n"
   }
 
-  // Only the curve's size can keep a lactation that qualifies from being ranked.
-  if ranking.unranked.any(entry => projection.qualifies(entry.lactation)) {
+  if ranking.unranked.any(cow => cow.reason is :small_curve) {
     lines += "Too few complete {cutoff_day}-day lactations to project from: "
       + "{ranking.curve_size} of {min_curve_size}.\n"
   }
@@ -90,8 +92,8 @@ fn lined_up(rows: [List<Text>]) -> Text {
 fn table_rows(ranking: Ranking) -> List<List<Text>> {
   claim result.size == 1 + ranking.ranked.size + ranking.unranked.size
   claim every i, place in ranking.ranked { result[1 + i] == ranked_row(place) }
-  claim every i, entry in ranking.unranked {
-    result[1 + ranking.ranked.size + i] == unranked_row(entry)
+  claim every i, cow in ranking.unranked {
+    result[1 + ranking.ranked.size + i] == unranked_row(cow)
   }
 
   [headings] + ranking.ranked.map(ranked_row) + ranking.unranked.map(unranked_row)
