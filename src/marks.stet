@@ -4,7 +4,7 @@ import ./lactation { Component, Lactation, Percent, TestDay, is_in_date_order }
 
 must not panic
 
-part marks_spec, marks_proof
+part marks_spec, marks_guarantees, marks_proof
 
 pub const min_tests = 3
 pub const max_untested_days = 70  // One missed monthly test passes, and two in a row don't.
@@ -132,7 +132,8 @@ fn Mark.applies_to(self, lactation: Lactation) -> Bool {
   }
 }
 
-// Returns no marks for a lactation whose totals are complete.
+// Returns no marks for a lactation whose totals are complete. These claims say when each mark is
+// given, and marks_guarantees.stet has what follows from them.
 pub fn of(lactation: Lactation) -> List<Mark> {
   claim result.has(:unfinished) == (is_partial(lactation) and lactation.dates.next_calving is none)
   claim result.has(:no_dry_off)
@@ -144,97 +145,6 @@ pub fn of(lactation: Lactation) -> List<Mark> {
   claim result.has(:milk_while_dry) == lactation.gave_milk_while_dry
   claim result.has(:unlikely_test) == has_unlikely_test(lactation)
   claim result.has(:may_have_calved) == may_have_calved(lactation)
-
-  // A gap that crosses day 305 counts in full, however few of its days are in the total.
-  claim every component: Component {
-    tests = lactation.tests_for(component)
-    every i in 1..tests.size {
-      earlier = tests[i - 1].date
-      if earlier < lactation.dates.calved + 304 and tests[i].date - earlier > 71 {
-        result.has(:barely_tested)
-      }
-    }
-  }
-
-  // No doubt is cast on a finished lactation with sound records.
-  claim if every component: Component { is_tested_regularly(lactation, component) }
-      and not lactation.gave_milk_while_dry
-      and every test in lactation.tests { is_likely(test, :fat) and is_likely(test, :protein) }
-      and not may_have_calved(lactation) {
-    result.is_empty()
-  }
-
-  // A total with no mark has all 305 days in it, or every day up to dry-off.
-  claim if result.is_empty() {
-    lactation.days_counted() is some(days)
-      and (days == 305 or lactation.dates.dried_off == lactation.dates.calved + days - 1)
-  }
-
-  // Each total rests on at least 3 numbers, and never on more than 70 days in a row without one.
-  claim if result.is_empty() {
-    every component: Component { lactation.tests_counted(component) >= 3 }
-  }
-
-  claim if result.is_empty() and lactation.days_counted() is some(days) {
-    every component: Component {
-      every start in lactation.dates.calved..lactation.dates.calved + days - 70 {
-        any test in lactation.tests { test.has(component) and start <= test.date <= start + 70 }
-      }
-    }
-  }
-
-  claim if result.is_empty() { not lactation.gave_milk_while_dry }
-
-  // The lactations file may be behind. Suppose that she has since been dried off before day 305,
-  // had 40 dry days or more with no test, and calved on day 305 or later. Then the total has a
-  // mark.
-  claim every last_milked: Int, calved_again: Int {
-    if lactation.dates.dried_off is none
-        and lactation.dates.next_calving is none
-        and last_milked < lactation.dates.calved + 304 <= calved_again
-        and calved_again - last_milked - 1 >= 40
-        and not any test in lactation.tests { last_milked < test.date < calved_again } {
-      not result.is_empty()
-    }
-  }
-
-  // Every day in it has a yield that a cow could give, whichever tests that came from.
-  claim if result.is_empty() and lactation.days_counted() is some(days) {
-    every component: Component {
-      every day in 1..days + 1 { is_believable_on(lactation, component, day) }
-    }
-  }
-
-  prove every component: Component {
-    tests = lactation.tests_for(component)
-    every i in 1..tests.size {
-      start = tests[i - 1].date + 1
-      is_tested_soon_after(tests, start) == (tests[i].date <= start + 70)
-    }
-  }
-
-  prove every component: Component {
-    every day in 1..306 {
-      if lactation.is_tested_for(component) and not has_unlikely_weight(lactation, component) {
-        is_believable_on(lactation, component, day)
-      }
-    }
-  } by {
-    likely_tests_are_believable(lactation, component, day)
-  }
-
-  prove every component: Component {
-    if is_tested_regularly(lactation, component) { not is_barely_tested(lactation, component) }
-  } by {
-    regular_tests_are_enough(lactation, component)
-  }
-
-  prove every component: Component {
-    every start in lactation.dates.calved..lactation.dates.calved + 305 {
-      is_tested_soon_after(lactation.tests_for(component), start)
-        == any test in lactation.tests { test.has(component) and start <= test.date <= start + 70 }
-    }
-  }
 
   Mark.all.filter(mark => mark.applies_to(lactation))
 }

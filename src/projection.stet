@@ -86,6 +86,7 @@ fn with_added(yields: DailyYields, lactation: Lactation, component: Component) -
 
   claim every i in 0..305 { result[i] >= yields[i] + 10_000_000_000 }
 
+  proof marks.unmarked_total_is_believable(lactation, component)
   line = lactation.curve(component)
   List.filled_by(cutoff_day, i => yields[i] + line.yield_on(i + 1))
 }
