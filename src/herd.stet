@@ -97,6 +97,8 @@ fn assemble_cow(
     == (calvings_agree(calvings) and results_agree(results))
 
   in_order = calvings.sorted_by(calving => calving.calved)
+
+  // Sorting doesn't change whether her calvings agree.
   proof permutation_distinct(in_order, calvings, calving => calving.calved)
   prove calvings_agree(in_order) == calvings_agree(calvings)
   check_calvings(in_order, edit problems)

@@ -31,7 +31,6 @@ proof fn day_is_in_range(lactation: Lactation, component: Component, day: Counte
   tests = lactation.tests_for(component)
   date = lactation.dates.calved + day - 1
   next = tests.find_where(test => test.date >= date) else (tests.size - 1)
-  prove shapes_total(lactation, tests[next], component)
   likely_weight_is_in_range(tests[next], component)
   if next > 0 and tests[next].date >= date {
     // Both ends of the interval are in range, so the day between them is too.
