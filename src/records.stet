@@ -4,7 +4,7 @@ import format
 import time { Date, DayNumber }
 import unicode
 import ./lactation { Kilograms, Percent, TestDay }
-import ./sheet { Sheet, line_break_refusal }
+import ./sheet { Sheet, line_break_refusal, next_row }
 
 pub type Source = lactations | tests
 
@@ -126,7 +126,7 @@ fn each_row<Row: csv.Csv + Owned>(
       return
     }
 
-    while sheet.next_row(edit reader) {
+    while next_row(edit reader) {
       handle(reader.line, decode<Row>(reader)) catch e {
         problems.push(Problem { source, line: reader.line, message: e.message })
       }

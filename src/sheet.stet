@@ -11,7 +11,7 @@ pub const line_break_refusal = "a cell can't have a line break. Remove it, or th
 
 pub type Sheet {
   text: Text,
-  pub readonly refused_lines: Set<Int>,  // the first line of each row that has a line break
+  pub readonly refused_lines: List<Int>,  // the first line of each row that has a line break
 }
 
 pub fn Sheet.new(written: Str) -> Sheet {
@@ -27,26 +27,29 @@ pub fn Sheet.reader(self) -> csv.Reader {
   reader
 }
 
-// Moves the reader to the next row that's neither blank nor refused, or returns false at the end.
-pub fn Sheet.next_row(self, edit reader: csv.Reader) -> Bool {
+// Moves a sheet's reader to the next row that's neither blank nor refused. Returns false at the
+// end.
+pub fn next_row(edit reader: csv.Reader) -> Bool {
   while reader.next() {
-    if not @refused_lines.has(reader.line) { return true }
+    if not is_refused(reader.row) { return true }
   }
 
   false
 }
 
+fn is_refused(row: [Text]) -> Bool { row.any(cell => has_line_break(cell)) }
+
 fn has_line_break(cell: Str) -> Bool { cell.has('\n') or cell.has('\r') }
 
 // This reads without a header, so that it sees every row, whatever its length. It stops quietly
 // where the CSV is broken, since the sheet's own reader fails there too.
-fn rows_with_line_breaks(text: Str) -> Set<Int> {
-  var lines = Set<Int>()
+fn rows_with_line_breaks(text: Str) -> List<Int> {
+  var lines = List<Int>()
   if not text.has('"') { return lines }
 
   var reader = csv.reader(text, ',')
   while (reader.next() catch _ { false }) {
-    if reader.row.any(cell => has_line_break(cell)) { lines.add(reader.line) }
+    if is_refused(reader.row) { lines.push(reader.line) }
   }
 
   lines
