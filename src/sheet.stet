@@ -58,9 +58,15 @@ fn rows_with_line_breaks(text: Str) -> List<Int> {
 // The reader skips only empty lines. It would take any other blank row for the header, or refuse it
 // for its length. The line numbers stay the same.
 fn with_blank_rows_emptied(text: Str) -> Text {
-  text.split('\n')
-    .map(line => if line.split(',').all(is_blank_cell) { "" } else { line })
-    .join("\n")
+  var emptied = ""
+  emptied.reserve(text.size + 1)
+  for line in text.split('\n') {
+    if not line.split(',').all(is_blank_cell) { emptied.add(line) }
+    emptied.push('\n')
+  }
+
+  _ = emptied.pop()  // No LF followed the last piece.
+  emptied
 }
 
 fn is_blank_cell(written: Str) -> Bool {
