@@ -81,7 +81,7 @@ spec fn is_ranking_of(
   component: Component,
 ) -> Bool {
   are_places_of(ranking.ranked, entries.filter_map(each => score_of(each, herd_curve)), component)
-    and ranking.unranked == entries.filter_map(each => as_unranked(each, herd_curve))
+    and are_unranked_of(ranking.unranked, entries, herd_curve.size)
 }
 
 // `results` is the whole tests file, with the tests that were left out of the lactations.
@@ -92,7 +92,7 @@ pub fn of(cows: [Cow], results: [TestResult], component: Component) -> Ranking {
   herd_curve = HerdCurve(cows)
   Ranking {
     ranked: places(entries.filter_map(entry => score_of(entry, herd_curve)), component),
-    unranked: entries.filter_map(entry => as_unranked(entry, herd_curve)),
+    unranked: unranked_cows(entries, herd_curve.size),
     curve_size: herd_curve.size,
     cows_not_listed: cows.size - entries.size,
   }
@@ -146,14 +146,26 @@ fn latest_entry(cow: Cow) -> Entry {
   Entry { name: cow.name, lactation: cow.lactations.last() else never }
 }
 
-fn as_unranked(entry: Entry, herd_curve: HerdCurve) -> Unranked? {
-  claim (result is not none) == (standing.of(entry.lactation, herd_curve.size) is :unranked(_))
-  claim if result is some(cow) {
-    cow.entry == entry and standing.of(entry.lactation, herd_curve.size) == :unranked(cow.reason)
+// Whether these are just the entries that can't be ranked, in order, each with her own reason.
+spec fn are_unranked_of(cows: [Unranked], entries: [Entry], curve_size: Size) -> Bool {
+  cows.map(cow => cow.entry)
+      == entries.filter(each => standing.of(each.lactation, curve_size) is :unranked(_))
+    and every cow in cows {
+      standing.of(cow.entry.lactation, curve_size) == :unranked(cow.reason)
+    }
+}
+
+fn unranked_cows(entries: [Entry], curve_size: Size) -> List<Unranked> {
+  claim are_unranked_of(result, entries, curve_size)
+
+  var cows = List<Unranked>()
+  for entry in entries {
+    if standing.of(entry.lactation, curve_size) is :unranked(reason) {
+      cows.push(Unranked { entry, reason })
+    }
   }
 
-  :unranked(reason) = standing.of(entry.lactation, herd_curve.size) else return none
-  Unranked { entry, reason }
+  cows
 }
 
 fn score_of(entry: Entry, herd_curve: HerdCurve) -> Score? {
