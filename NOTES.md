@@ -33,7 +33,8 @@
   cows, and so are names that differ only in case, or in something invisible.
 - A date after today's local date is refused, so a planned dry-off can't finish a lactation.
 - A dry-off date has to be on or after its calving date, and before the next one.
-- A cow in the lactations file can't have two calvings on one date, or two tests, even if they agree.
+- A cow in the lactations file can't have two calvings on one date, or two tests, even if they
+  agree.
 - Milk is 0 to 1,000 kg. Fat and protein are each 0 to 100%, and add up to at most 100%.
 - Any kind of space makes a fat or protein cell blank, but a word or a dash there is refused.
 
