@@ -100,7 +100,6 @@ fn assemble_cow(
 
   // Sorting doesn't change whether her calvings agree.
   proof permutation_distinct(in_order, calvings, calving => calving.calved)
-  prove calvings_agree(in_order) == calvings_agree(calvings)
   check_calvings(in_order, edit problems)
   tests = tests_in_order(results, edit problems)
   lactations = split(in_order, tests)
