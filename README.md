@@ -211,9 +211,9 @@ These things are proved, for any run that finishes:
 - **Each mark is given exactly when this page says.** A total with no mark has all 305 days, or
   every day through dry-off. It rests on at least 3 numbers, with no more than 70 counted days in a
   row without one, and each of its days has a yield that a cow could give.
-- **No record that was read is lost or mixed up.** Each cow appears once, with a lactation for each
-  calving, in date order. Each test is either used in exactly one lactation of its own cow, or is on
-  the list of those left out.
+- **No record that was read is lost or mixed up.** Each cow in the lactations file appears once,
+  with a lactation for each calving, in date order. Each test is either used in exactly one
+  lactation of its own cow, or is on the list of those left out.
 - **Records that contradict each other stop the run.** They're found to do so exactly when a cow in
   the lactations file has two calvings or two tests on one date, or a dry-off that isn't before a
   later calving. No accepted record has a date after today, or a dry-off before its own calving.
